@@ -1,7 +1,7 @@
 // A model's recent bias, as a forecaster could have measured it at the time.
 import ./models { Lead, Model }
 import ./rounding { nearest }
-import ./year { Tenths, Year }
+import ./year { Difference, Year }
 
 // The bias is measured over this many days, which end with the day of issue.
 pub const window_days = 28
@@ -11,8 +11,8 @@ pub const fewest_errors = 5
 
 // The model's errors at this lead that were known on the evening of `issued`. A forecast that was
 // too warm has a positive error.
-pub fn known_errors(year: Year, model: Model, lead: Lead, issued: Int) -> List<Tenths> {
-  var errors = List<Tenths>()
+pub fn known_errors(year: Year, model: Model, lead: Lead, issued: Int) -> List<Difference> {
+  var errors = List<Difference>()
   for day in issued - window_days + 1..=issued {
     forecast = year.forecast(day, lead, model) else continue
     high = year.known_high(day, issued) else continue
@@ -22,7 +22,7 @@ pub fn known_errors(year: Year, model: Model, lead: Lead, issued: Int) -> List<T
   errors
 }
 
-pub fn recent_bias(year: Year, model: Model, lead: Lead, issued: Int) -> Tenths {
+pub fn recent_bias(year: Year, model: Model, lead: Lead, issued: Int) -> Difference {
   errors = known_errors(year, model, lead, issued)
   if errors.size < fewest_errors { 0 } else { nearest(errors.sum(), errors.size) }
 }

@@ -5,7 +5,7 @@
 import random { Rng }
 import ./calendar { Season, days_in_year, season_of }
 import ./models { Lead, Model, longest_lead, model_count }
-import ./year { Day, Reading, Tenths, Year }
+import ./year { Day, Reading, Temperature, Year }
 
 const seed = 11
 
@@ -95,8 +95,8 @@ fn forecasts_of(
   high: F64,
   spell: F64,
   edit rng: Rng,
-) -> [[Tenths?; model_count]; longest_lead] {
-  var forecasts: [[Tenths?; model_count]; longest_lead] = [[none; model_count]; longest_lead]
+) -> [[Temperature?; model_count]; longest_lead] {
+  var forecasts: [[Temperature?; model_count]; longest_lead] = [[none; model_count]; longest_lead]
   (surprise, core) = (noise_by_lead(edit rng), noise_by_lead(edit rng))
   for model in Model.all {
     (parts, own) = (recipe(model), noise_by_lead(edit rng))
@@ -119,6 +119,6 @@ fn noise_by_lead(edit rng: Rng) -> List<F64> {
   List.filled_by(longest_lead, _ => 0.8 * lasting + 0.6 * rng.normal())
 }
 
-fn in_tenths(degrees: F64) -> Tenths {
+fn in_tenths(degrees: F64) -> Temperature {
   (degrees * 10.0).round().to_int() else panic("a made-up temperature isn't a number")
 }
