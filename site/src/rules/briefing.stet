@@ -1,0 +1,66 @@
+// What's on a forecaster's desk on the evening of issue, and the forecast that each entrant makes
+// from it. An entrant is given nothing else, so it can't see what happened later.
+import ./bias { bias_never_peeks, look_alike, recent_bias }
+import ./blend { Blend, Call, Panel }
+import ./models { Lead, Model, model_count, range_of }
+import ./shares { Shares }
+import ./year { Temperature, Tenths, Year }
+
+pub data Briefing { lead: Lead, panel: Panel, latest_high: Temperature }
+
+// This is none if no model ran, or if no reading had arrived yet.
+pub fn briefing_for(year: Year, day: Size, lead: Lead) -> Briefing? {
+  issued = day - lead
+  calls = calls_for(year, day, lead)
+  if calls.all(call => call is none) { return none }
+
+  Briefing { lead, panel: Panel { calls }, latest_high: try latest_high(year, issued) }
+}
+
+fn calls_for(year: Year, day: Size, lead: Lead) -> [Call?; model_count] {
+  claim every model: Model { result[Int(model)] == call_for(year, day, lead, model) }
+
+  var calls: [Call?; model_count] = [none; model_count]
+  for model in Model.all { calls[Int(model)] = call_for(year, day, lead, model) }
+  calls
+}
+
+fn call_for(year: Year, day: Size, lead: Lead, model: Model) -> Call? {
+  forecast = try year.forecast(day, lead, model)
+  Call { forecast, bias: recent_bias(year, model, lead, day - lead) }
+}
+
+// Today's high, or if that hasn't arrived, the most recent one that has.
+fn latest_high(year: Year, today: Int) -> Temperature? {
+  for day in reverse 0..=today {
+    if year.known_high(day, today) is some(high) { return high }
+  }
+
+  none
+}
+
+// Nothing that became known after the evening of issue can change a briefing.
+pub proof fn briefing_never_peeks(a: Year, b: Year, day: Size, lead: Lead) {
+  require look_alike(a, b, day - lead)
+  claim briefing_for(a, day, lead) == briefing_for(b, day, lead)
+
+  prove every model: Model {
+    call_for(a, day, lead, model) == call_for(b, day, lead, model)
+  } by {
+    bias_never_peeks(a, b, model, lead, day - lead)
+  }
+
+  prove latest_high(a, day - lead) == latest_high(b, day - lead)
+}
+
+// Persistence is the guess that tomorrow, and each day after it, will be like today.
+pub type Entrant = blend(Blend) | persistence
+
+pub const plain_average = Blend.uncorrected(Shares.equal())
+
+pub fn Entrant.forecast(self, briefing: Briefing) -> Tenths {
+  match self {
+    :blend(blend) => briefing.panel.mix(blend, range_of(briefing.lead))
+    :persistence => briefing.latest_high
+  }
+}
