@@ -20,16 +20,16 @@ data Recipe { surprise: F64, core: F64, own: F64, overreach: F64 }
 table recipe(model: Model) -> Recipe {
   :atlas  => Recipe { surprise: 0.9, core: 1.15, own: 0.4, overreach: 0.17 }
   :boreal => Recipe { surprise: 0.9, core: 1.4, own: 0.6, overreach: 0.21 }
-  :cirrus => Recipe { surprise: 1.0, core: 0.4, own: 1.5, overreach: 0.15 }
-  :dynamo => Recipe { surprise: 1.0, core: 0.5, own: 1.1, overreach: 0.08 }
-  :elder  => Recipe { surprise: 0.8, core: 0.0, own: 1.7, overreach: -0.55 }
+  :cirrus => Recipe { surprise: 1.0, core: 0.7, own: 1.4, overreach: 0.12 }
+  :dynamo => Recipe { surprise: 0.9, core: 0.1, own: 1.1, overreach: 0.08 }
+  :elder  => Recipe { surprise: 0.8, core: 0.0, own: 2.1, overreach: -0.62 }
 }
 
 // Errors grow with the lead, though not at the same rate for every model.
 fn growth(model: Model, lead: Lead) -> F64 {
   days = F64(lead)
   match model {
-    :cirrus => 0.1 + 0.28 * days
+    :cirrus => 0.38 + 0.05 * days * days
     :elder => 0.8 + 0.08 * days
     :atlas | :boreal | :dynamo => 0.48 + 0.17 * days
   }
@@ -47,8 +47,8 @@ table difficulty(model: Model, season: Season) -> F64 {
 // The part of a model's error that changes slowly enough to be learned and removed.
 fn drift(model: Model, day: Int) -> F64 {
   match model {
-    :boreal => -0.8
-    :dynamo => 0.6 + 2.3 * warmth(day - 20)
+    :boreal => 1.1
+    :dynamo => 1.3 + 2.0 * warmth(day - 20)
     :atlas | :cirrus | :elder => 0.0
   }
 }
