@@ -1,4 +1,5 @@
 // Mixing the models' forecasts of one day into a single forecast.
+import json { Json }
 import ./models { Model, Range, model_count }
 import ./rounding { nearest }
 import ./shares { Shares }
@@ -6,10 +7,13 @@ import ./year { Difference, Temperature, Tenths }
 
 // Everything that a student chooses.
 pub data Blend { near: Shares, distant: Shares, removes_bias: [Bool; model_count] }
+pub Blend is Json
 
 pub fn Blend.uncorrected(shares: Shares) -> Blend {
   Blend { near: shares, distant: shares, removes_bias: [false; model_count] }
 }
+
+pub fn Blend.alone(model: Model) -> Blend { Blend.uncorrected(Shares.only(model)) }
 
 pub fn Blend.shares(self, range: Range) -> Shares {
   match range {

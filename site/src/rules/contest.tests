@@ -2,9 +2,8 @@ import ./blend { Blend }
 import ./briefing { plain_average }
 import ./fixtures { steady_year }
 import ./models { Model }
-import ./shares { Shares }
 
-fn alone(model: Model) -> Entrant { :blend(Blend.uncorrected(Shares.only(model))) }
+fn alone(model: Model) -> Entrant { :blend(Blend.alone(model)) }
 
 fn days_of(contest: Contest) -> List<Size> { Set.of(contest.trials.map(trial => trial.day)).keys() }
 

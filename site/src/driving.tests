@@ -1,0 +1,17 @@
+// Steps that the page tests share.
+//
+// The figures that those tests expect weren't copied from the page. They were worked out from the
+// year's raw numbers by a separate program, in exact fractions.
+import test_tabs { BrowserTab, css }
+
+pub fn near_shares(tab: BrowserTab) -> Text { tab.texts(css(".share-near")).join(" ") }
+
+pub fn distant_shares(tab: BrowserTab) -> Text { tab.texts(css(".share-distant")).join(" ") }
+
+pub fn shown_error(tab: BrowserTab) -> Text { tab.texts(css("#error")).join(" ") }
+
+// This gives the worst model 20% of near days and 25% of distant ones.
+pub fn add_elder(tab: BrowserTab) {
+  tab.type("Elder, near", "20")
+  tab.type("Elder, distant", "25")
+}

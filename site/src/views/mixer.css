@@ -1,0 +1,60 @@
+.mixer > header { display: flex; align-items: center; gap: 0.35rem; margin-bottom: 0.7rem }
+h2 { margin-inline-end: auto }
+
+.ranges, .channel { display: grid; grid-template-columns: 1fr 1fr; gap: 0.15rem 1.1rem }
+.ranges { padding-bottom: 0.75rem; font-size: 0.85rem }
+.ranges p { margin-bottom: 0.3rem }
+
+.channel { padding: 0.5rem 0; border-top: 1px solid var(--border) }
+.about { grid-column: 1 / -1; display: flex; justify-content: space-between; align-items: start }
+.about small { display: block; color: var(--muted-foreground); line-height: 1.2 }
+.alone { color: var(--muted-foreground); font-size: 0.8rem }
+.correction {
+  display: flex;
+  align-items: center;
+  gap: 0.45rem;
+  font-size: 0.78rem;
+  font-weight: 400;
+  color: var(--muted-foreground);
+  white-space: nowrap;
+}
+.correction input:checked { background-color: var(--tone) }
+
+.slider { display: grid; grid-template-columns: 1fr 2.5rem; align-items: center }
+.slider span { text-align: end; font-size: 0.85rem; font-weight: 600; font-variant-numeric: tabular-nums }
+
+.slider input {
+  appearance: none;
+  width: 100%;
+  min-width: 0;
+  height: 1.6rem;
+  min-height: 0;
+  margin: 0;
+  cursor: pointer;
+  background: linear-gradient(to right, var(--tone) var(--filled), var(--accent) 0)
+    center / 100% 5px no-repeat;
+}
+.slider input::-webkit-slider-runnable-track { height: auto; background: none }
+.slider input::-webkit-slider-thumb {
+  appearance: none;
+  width: 1rem;
+  height: 1rem;
+  margin: 0;
+  box-shadow: none;
+  border: 3px solid var(--tone);
+  border-radius: 50%;
+  background: var(--card);
+}
+.slider input::-moz-range-thumb {
+  box-sizing: border-box;
+  box-shadow: none;
+  width: 1rem;
+  height: 1rem;
+  border: 3px solid var(--tone);
+  border-radius: 50%;
+  background: var(--card);
+}
+
+.slider input:focus-visible { outline: 2px solid var(--ring); border-radius: 4px }
+
+.note { padding-top: 0.6rem; border-top: 1px solid var(--border) }

@@ -1,0 +1,74 @@
+// The sliders and the switches.
+import icons { Icon }
+import ../dataset
+import ../rules/bias { window_days }
+import ../rules/models { Model, Range }
+import ../workbench
+import ./parts { ModelName, ShareBar }
+import ./words { error_text }
+
+pub view Mixer() {
+  <section class="mixer panel" aria-labelledby="mixer-title">
+    <header>
+      <h2 id="mixer-title">"Your blend"</h2>
+      <button class="ghost small" disabled={not workbench.can_undo} on.click={workbench.go_back()}>
+        <Icon name={icons.undo_2}/>"Undo"
+      </button>
+      <button class="small" on.click={workbench.share_equally()}>"Equal shares"</button>
+    </header>
+    <div class="ranges">
+      for range in Range.all {
+        <div>
+          <p><strong>{range.label}</strong>" "<span class="muted">"{range.span} ahead"</span></p>
+          <ShareBar shares={workbench.blend.shares(range)}/>
+        </div>
+      }
+    </div>
+    for model in Model.all { <Channel model={model}/> }
+    <p class="note">
+      "A model's bias is its mean error over the last {window_days} days, from only the readings "
+      "that had arrived when the forecast was issued."
+    </p>
+  </section>
+}
+
+view Channel(model: Model) {
+  <div class="channel model-{model.name}">
+    <div class="about">
+      <div>
+        <ModelName model={model}/>
+        <span class="alone">" {error_text(dataset.model_scores[Int(model)])} alone"</span>
+        <small>{model.character}</small>
+      </div>
+      <label class="correction">
+        "Remove bias"
+        <input
+          type="checkbox"
+          role="switch"
+          aria-label="Remove bias from {model.label}"
+          checked={workbench.blend.corrects(model)}
+          on.change={workbench.set_correction(model, checked)}
+        />
+      </label>
+    </div>
+    for range in Range.all { <ShareSlider model={model} range={range}/> }
+  </div>
+}
+
+view ShareSlider(model: Model, range: Range) {
+  live share = workbench.blend.shares(range).of(model)
+
+  <div class="slider">
+    <input
+      type="range"
+      min="0"
+      max="100"
+      aria-label="{model.label}, {range.name}"
+      aria-valuetext="{@share}%"
+      style.--filled="{@share}%"
+      value={@share}
+      on.input={workbench.slide(range, model, value)}
+    />
+    <span class="share-{range.name}" class.muted={@share == 0} aria-hidden="true">"{@share}%"</span>
+  </div>
+}

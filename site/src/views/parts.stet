@@ -1,0 +1,22 @@
+// Small pieces that several panels use.
+import ../rules/models { Model }
+import ../rules/shares { Shares }
+
+// A model's name, with its color.
+pub view ModelName(model: Model) {
+  <span class="model-name model-{model.name}">{model.label}</span>
+}
+
+// A bar that's divided as the shares are.
+pub view ShareBar(shares: Shares) {
+  <span class="share-bar" role="img" aria-label={shares_text(shares)}>
+    for model in Model.all {
+      <span class="model-{model.name}" style.width="{shares.of(model)}%"></span>
+    }
+  </span>
+}
+
+pub fn shares_text(shares: Shares) -> Text {
+  present = Model.all.filter(model => shares.of(model) > 0)
+  present.map(model => "{model.label} {shares.of(model)}%").join(", ")
+}

@@ -1,0 +1,25 @@
+.scoreboard { display: grid; grid-template-columns: auto 1fr; gap: 0.8rem 2.2rem; align-items: center }
+
+h2 { font: 500 0.85rem var(--font-sans); color: var(--muted-foreground) }
+output {
+  display: block;
+  font-size: 3.3rem;
+  font-weight: 700;
+  line-height: 1.1;
+  letter-spacing: -0.03em;
+  font-variant-numeric: tabular-nums;
+  color: var(--blend);
+}
+dl, dl > div { display: flex; gap: 0.3rem; margin: 0; font-size: 0.85rem }
+dl { gap: 0.8rem }
+dt { color: var(--muted-foreground); font-weight: 400 }
+dd { margin: 0; font-weight: 600; font-variant-numeric: tabular-nums }
+
+.rivals { display: grid; gap: 0.15rem; margin: 0 0 0.35rem; padding: 0; font-size: 0.875rem }
+.rivals li { display: grid; grid-template-columns: 8.6rem 1fr 3rem; align-items: center; margin: 0 }
+.rivals strong { text-align: end; font-variant-numeric: tabular-nums }
+.track > span { display: block; height: 0.7rem; border-radius: 0 4px 4px 0; background: var(--tone) }
+
+@media (width < 40rem) {
+  .scoreboard { grid-template-columns: 1fr }
+}

@@ -1,0 +1,58 @@
+// The blend that's on the sliders.
+import storage
+import extra/undo
+import ./dataset
+import ./rules/blend { Blend }
+import ./rules/models { Model, Range }
+import ./rules/shares { Percent, Shares }
+
+// Each tab has its own draft, so that two blends can be compared side by side. It starts as the
+// best model alone, since the first lesson is that this can be beaten.
+live draft = storage.slot("draft", Blend.alone(:atlas), area: :session)
+
+pub live blend = @draft.value
+pub live score = dataset.contest.score(:blend(@blend))
+
+// The slider that was moved last, and the shares from before it began to move. Every move starts
+// again from those, so rounding doesn't build up, and sliding to 100 and back loses nothing.
+data Grip { range: Range, model: Model, before: Shares }
+var grip: Grip? = none
+
+var history = undo.History<Blend>.new()
+pub live can_undo = @history.can_undo()
+
+pub fn slide(range: Range, model: Model, share: Percent) {
+  var before = @blend.shares(range)
+  if @grip is some(held) and held.range == range and held.model == model {
+    before = held.before
+  } else {
+    @history.record(@blend)
+    @grip = Grip { range, model, before }
+  }
+
+  @draft.set(@blend.with_shares(range, before.moved(model, share)))
+}
+
+pub fn load(next: Blend) {
+  if next == @blend { return }
+  @history.record(@blend)
+  @grip = none
+  @draft.set(next)
+}
+
+pub fn set_correction(model: Model, is_on: Bool) {
+  var next = copy @blend
+  next.removes_bias[Int(model)] = is_on
+  load(next)
+}
+
+pub fn share_equally() {
+  load(Blend { ..@blend, near: Shares.equal(), distant: Shares.equal() })
+}
+
+pub fn go_back() {
+  var earlier = copy @blend
+  @history.undo(edit earlier)
+  @grip = none
+  @draft.set(earlier)
+}
