@@ -38,18 +38,27 @@ html, body { background: var(--paper) }
 }
 .mixer { grid-area: mixer }
 .scoreboard { grid-area: score }
+.study { grid-area: study }
 
 .panel {
+  --background: var(--card);
   padding: 1rem 1.25rem;
   border: 1px solid var(--border);
   border-radius: 12px;
   background: var(--card);
 }
 h2 { font-size: 1.15rem }
+.intro { display: flex; align-items: start; justify-content: space-between; gap: 0.5rem 1.5rem }
+.intro p { max-width: 44rem; margin-top: 0.25rem }
+.intro .segmented { flex: none }
 .note { font-size: 0.78rem; line-height: 1.4; color: var(--muted-foreground) }
 
 @media (width < 64rem) {
   .masthead, .desk { padding-inline: 0.6rem }
   .desk { grid-template: "score" "mixer" "study" / minmax(0, 1fr); gap: 0.6rem }
   .panel { padding-inline: 0.9rem }
+}
+
+@media (width < 40rem) {
+  .intro { flex-direction: column; margin-bottom: 1rem }
 }

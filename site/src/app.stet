@@ -1,5 +1,6 @@
 import ./views/mixer { Mixer }
 import ./views/scoreboard { Scoreboard }
+import ./views/worth_panel { WorthPanel }
 
 view Page() {
   <header class="masthead">
@@ -9,5 +10,6 @@ view Page() {
   <main class="desk">
     <Scoreboard/>
     <Mixer/>
+    <section class="study panel"><WorthPanel/></section>
   </main>
 }

@@ -15,3 +15,10 @@ pub fn add_elder(tab: BrowserTab) {
   tab.type("Elder, near", "20")
   tab.type("Elder, distant", "25")
 }
+
+// The text of each row of a table, with its cells parted by " | ".
+pub fn rows_of(tab: BrowserTab, table: Str) -> List<Text> {
+  cells = tab.texts(css("{table} tbody :is(td, th)"))
+  width = tab.count(css("{table} thead th"))
+  cells.chunks(width).map(row => row.join(" | "))
+}

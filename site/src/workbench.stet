@@ -21,16 +21,29 @@ var grip: Grip? = none
 var history = undo.History<Blend>.new()
 pub live can_undo = @history.can_undo()
 
+fn held_shares(range: Range, model: Model) -> Shares? {
+  held = try @grip
+  if held.range == range and held.model == model { held.before } else { none }
+}
+
+// The blend whose proportions the other models would keep if this slider were moved.
+pub fn start_of_slide(range: Range, model: Model) -> Blend {
+  @blend.with_shares(range, held_shares(range, model) else @blend.shares(range))
+}
+
 pub fn slide(range: Range, model: Model, share: Percent) {
-  var before = @blend.shares(range)
-  if @grip is some(held) and held.range == range and held.model == model {
-    before = held.before
-  } else {
+  before = start_of_slide(range, model).shares(range)
+  if held_shares(range, model) is none {
     @history.record(@blend)
     @grip = Grip { range, model, before }
   }
 
   @draft.set(@blend.with_shares(range, before.moved(model, share)))
+}
+
+// Puts a slider at `share`, as a step of its own for Undo.
+pub fn jump(range: Range, model: Model, share: Percent) {
+  load(@blend.with_shares(range, start_of_slide(range, model).shares(range).moved(model, share)))
 }
 
 pub fn load(next: Blend) {

@@ -1,6 +1,7 @@
 // The sliders and the switches.
 import icons { Icon }
 import ../dataset
+import ../focus
 import ../rules/bias { window_days }
 import ../rules/models { Model, Range }
 import ../workbench
@@ -67,7 +68,10 @@ view ShareSlider(model: Model, range: Range) {
       aria-valuetext="{@share}%"
       style.--filled="{@share}%"
       value={@share}
-      on.input={workbench.slide(range, model, value)}
+      on.input={
+        workbench.slide(range, model, value)
+        focus.show_range(range)
+      }
     />
     <span class="share-{range.name}" class.muted={@share == 0} aria-hidden="true">"{@share}%"</span>
   </div>

@@ -1,5 +1,6 @@
 // Small pieces that several panels use.
-import ../rules/models { Model }
+import ../focus
+import ../rules/models { Model, Range }
 import ../rules/shares { Shares }
 
 // A model's name, with its color.
@@ -19,4 +20,14 @@ pub view ShareBar(shares: Shares) {
 pub fn shares_text(shares: Shares) -> Text {
   present = Model.all.filter(model => shares.of(model) > 0)
   present.map(model => "{model.label} {shares.of(model)}%").join(", ")
+}
+
+pub view RangeChoice() {
+  <div class="segmented" role="group" aria-label="Days to look at">
+    for range in Range.all {
+      <button aria-pressed={range == focus.range} on.click={focus.show_range(range)}>
+        {range.label}
+      </button>
+    }
+  </div>
 }

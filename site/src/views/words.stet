@@ -2,3 +2,19 @@
 import ../rules/contest { Score }
 
 pub fn error_text(score: Score) -> Text { "{score.error().to_fixed(2)}°" }
+
+pub fn correlation_text(correlation: F64) -> Text { signed(correlation, 2) }
+
+// Writes a plus or a true minus, unless the number shows as zero.
+pub fn signed(number: F64, places: Int) -> Text {
+  digits = number.abs().to_fixed(places)
+  if digits == (0.0).to_fixed(places) {
+    digits
+  } else if number > 0.0 {
+    "+{digits}"
+  } else {
+    "−{digits}"
+  }
+}
+
+expect [0.256, -0.256, -0.004].map(correlation_text) == ["+0.26", "−0.26", "0.00"]

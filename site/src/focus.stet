@@ -1,0 +1,10 @@
+// Which part of the contest the panels are looking at.
+import ./rules/models { Lead, Range, range_of }
+
+// The models' differences are plainest on distant days, so the page starts there.
+pub var lead: Lead = Range.distant.middle_lead
+pub live range = range_of(@lead)
+
+pub fn show_range(wanted: Range) {
+  if wanted != @range { @lead = wanted.middle_lead }
+}

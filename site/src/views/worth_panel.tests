@@ -1,0 +1,45 @@
+import test_tabs { css, open_tab }
+import ../driving { distant_shares, near_shares, rows_of }
+
+with test_tabs
+
+test "the worst model is worth the most, and the best model's cousin is worth nothing" {
+  tab = open_tab("/")
+  expect rows_of(tab, ".advice") == [
+    "Atlas | 2.03° | +0.64 | 40% | 1.71° | Use 40%",
+    "Boreal | 2.58° | +0.90 | 0% | 2.03° | Use 0%",
+    "Cirrus | 2.86° | +0.57 | 10% | 2.01° | Use 10%",
+    "Dynamo | 2.74° | +0.41 | 25% | 1.90° | Use 25%",
+    "Elder | 3.64° | −0.10 | 25% | 1.70° | Use 25%",
+  ]
+  expect tab.has_text(css("#moral"), "Elder is the worst model, with an error of 3.64°")
+  expect tab.has_text(css("#moral"), "with 25% of it your error is 1.70°, against 2.03° without")
+}
+
+test "a curve runs from the error without its model to the error of that model alone" {
+  tab = open_tab("/")
+  tab.type("Elder, distant", "25")
+
+  // The axis runs from 1.5° at the bottom to 4°. The errors are 2.0316°, 1.7015° and 3.6430°.
+  curve = tab.attribute(css(".curve.model-elder svg:not(.now) path"), "d") else ""
+  expect curve.starts_with("M0.00 78.73") and curve.contains("L100.00 14.2")
+  expect tab.attribute(css(".model-elder .now path"), "d") == "M25.00 91.94h0"
+}
+
+test "taking the advice gives the error that it promised, in that range alone" {
+  tab = open_tab("/")
+  tab.click("Near")
+  expect rows_of(tab, ".advice")[2] == "Cirrus | 1.13° | +0.59 | 65% | 1.09° | Use 65%"
+  tab.click("Give Cirrus 65%")
+  expect tab.texts(css(".headline dd")) == ["1.09°", "2.03°"]
+  expect near_shares(tab) == "35% 0% 65% 0% 0%" and distant_shares(tab) == "100% 0% 0% 0% 0%"
+  expect tab.is_disabled("Give Cirrus 65%")
+}
+
+test "a slider that's pushed to 100 keeps its curve, and brings its range into view" {
+  tab = open_tab("/")
+  tab.type("Elder, near", "100")
+  expect rows_of(tab, ".advice")[4] == "Elder | 2.85° | −0.08 | 20% | 1.15° | Use 20%"
+  tab.click("Give Elder 20%")
+  expect near_shares(tab) == "80% 0% 0% 0% 20%"
+}
