@@ -1,6 +1,6 @@
 import ./views/mixer { Mixer }
 import ./views/scoreboard { Scoreboard }
-import ./views/worth_panel { WorthPanel }
+import ./views/study { Study }
 
 view Page() {
   <header class="masthead">
@@ -10,6 +10,6 @@ view Page() {
   <main class="desk">
     <Scoreboard/>
     <Mixer/>
-    <section class="study panel"><WorthPanel/></section>
+    <Study/>
   </main>
 }

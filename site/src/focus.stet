@@ -5,6 +5,15 @@ import ./rules/models { Lead, Range, range_of }
 pub var lead: Lead = Range.distant.middle_lead
 pub live range = range_of(@lead)
 
+pub table Topic | label: Str {
+  worth         | "Who earns a share"
+  mistakes      | "Shared mistakes"
+}
+
+pub var topic = Topic.worth
+
+pub fn show_topic(wanted: Topic) { @topic = wanted }
+
 pub fn show_range(wanted: Range) {
   if wanted != @range { @lead = wanted.middle_lead }
 }

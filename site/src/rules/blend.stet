@@ -15,7 +15,7 @@ pub fn Blend.uncorrected(shares: Shares) -> Blend {
 
 pub fn Blend.alone(model: Model) -> Blend { Blend.uncorrected(Shares.only(model)) }
 
-pub fn Blend.shares(self, range: Range) -> Shares {
+pub fn Blend.shares(self, range: Range) -> read Shares {
   match range {
     :near => @near
     :distant => @distant

@@ -56,6 +56,16 @@ pub fn Frame.dots(self, points: [Point]) -> Text {
   points.map(point => "M{@coordinates(point)}h0").join("")
 }
 
+// An SVG path of an arrow from the origin to `tip`.
+pub fn Frame.arrow(self, tip: Point) -> Text {
+  (length, heading) = (0.05 * (@x.high - @x.low), tip.y.atan2(tip.x))
+  barbs = [heading - 0.45, heading + 0.45].map(angle => {
+    Point { x: tip.x - length * angle.cos(), y: tip.y - length * angle.sin() }
+  })
+
+  @line([Point { x: 0.0, y: 0.0 }, tip, none, barbs[0], tip, barbs[1]])
+}
+
 // Moves labels down, where that's needed to keep each one `gap` below the next higher one.
 pub fn spread(heights: [F64], gap: F64) -> List<F64> {
   var placed = heights.map(height => height), ceiling = F64.infinity()

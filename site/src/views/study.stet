@@ -1,0 +1,25 @@
+// The tabs that take the score apart.
+import widgets/tabs
+import ../focus { Topic }
+import ./mistakes_panel { MistakesPanel }
+import ./worth_panel { WorthPanel }
+
+pub view Study() {
+  <section class="study panel">
+    <tabs.Tabs
+      id="topics"
+      aria-label="Topics"
+      items={Topic.all}
+      selected={focus.topic}
+      on.select={focus.show_topic(value)}
+    >
+      view label(topic) { {topic.label} }
+    </tabs.Tabs>
+    <tabs.Panel id="topics" class="topic">
+      match focus.topic {
+        :worth => <WorthPanel/>
+        :mistakes => <MistakesPanel/>
+      }
+    </tabs.Panel>
+  </section>
+}
