@@ -48,7 +48,7 @@ html, body { background: var(--paper) }
   background: var(--card);
 }
 h2 { font-size: 1.15rem }
-h3 { font: 600 0.9rem var(--font-sans) }
+h3 { margin: 0; font: 600 0.9rem var(--font-sans) }
 .intro { display: flex; align-items: start; justify-content: space-between; gap: 0.5rem 1.5rem }
 .intro p { max-width: 44rem; margin-top: 0.25rem }
 .intro .segmented { flex: none }

@@ -8,6 +8,7 @@ pub live range = range_of(@lead)
 pub table Topic | label: Str {
   worth         | "Who earns a share"
   mistakes      | "Shared mistakes"
+  seasons       | "Seasons"
 }
 
 pub var topic = Topic.worth

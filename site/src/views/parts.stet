@@ -31,3 +31,13 @@ pub view RangeChoice() {
     }
   </div>
 }
+
+// None stands for near and distant days together.
+pub view RangeFilter(edit range: Range?) {
+  <div class="segmented" role="group" aria-label="Forecasts to score">
+    <button aria-pressed={@range is none} on.click={@range = none}>"Both"</button>
+    for choice in Range.all {
+      <button aria-pressed={@range == choice} on.click={@range = choice}>{choice.label}</button>
+    }
+  </div>
+}

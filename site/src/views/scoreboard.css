@@ -15,10 +15,7 @@ dl { gap: 0.8rem }
 dt { color: var(--muted-foreground); font-weight: 400 }
 dd { margin: 0; font-weight: 600; font-variant-numeric: tabular-nums }
 
-.rivals { display: grid; gap: 0.15rem; margin: 0 0 0.35rem; padding: 0; font-size: 0.875rem }
-.rivals li { display: grid; grid-template-columns: 8.6rem 1fr 3rem; align-items: center; margin: 0 }
-.rivals strong { text-align: end; font-variant-numeric: tabular-nums }
-.track > span { display: block; height: 0.7rem; border-radius: 0 4px 4px 0; background: var(--tone) }
+.note { margin-top: 0.35rem }
 
 @media (width < 40rem) {
   .scoreboard { grid-template-columns: 1fr }

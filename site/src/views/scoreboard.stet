@@ -3,9 +3,25 @@ import ../dataset
 import ../rules/contest { Scope, Score }
 import ../rules/models { Range }
 import ../workbench
+import ../rules/lineup { Rival }
+import ./bars { Bar, Bars }
 import ./words { error_text }
 
+fn bar(rival: Rival, score: Score) -> Bar { Bar { rival, label: rival.label(), score } }
+
 pub view Scoreboard() {
+  live best = dataset.best_model
+  live bars = [
+    bar(:draft(workbench.blend), workbench.score),
+    bar(:average, dataset.average_score),
+    Bar {
+      rival: :model(@best),
+      label: "Best model, {@best.label}",
+      score: dataset.model_scores[Int(@best)],
+    },
+    bar(:persistence, dataset.persistence_score),
+  ]
+
   <section class="scoreboard panel" aria-label="Score">
     <div class="headline">
       <h2>"Your blend's error"</h2>
@@ -18,30 +34,15 @@ pub view Scoreboard() {
       </dl>
     </div>
     <div>
-      <ul class="rivals">
-        <Rival label="Your blend" score={workbench.score} class="tone-blend"/>
-        <Rival label="Plain average" score={dataset.average_score} class="tone-average"/>
-        <Rival
-          label="Best model, {dataset.best_model.label}"
-          score={dataset.model_scores[Int(dataset.best_model)]}
-          class="model-{dataset.best_model.name}"
-        />
-        <Rival label="Tomorrow = today" score={dataset.persistence_score} class="tone-persistence"/>
-      </ul>
+      <Bars
+        bars={@bars}
+        longest={@bars.map(bar => bar.score.error()).max() else 1.0}
+        class="rivals"
+      />
       <p class="note">
         "Root-mean-square error of the daily high, in °C, on the same {dataset.contest.day_count()} "
         "days. Shorter is better."
       </p>
     </div>
   </section>
-}
-
-view Rival(label: Str, score: Score, ...li) {
-  live longest = max(dataset.persistence_score.error(), workbench.score.error())
-
-  <li ...>
-    <span>{label}</span>
-    <span class="track"><span style.width="{100.0 * score.error() / @longest}%"></span></span>
-    <strong>{error_text(score)}</strong>
-  </li>
 }

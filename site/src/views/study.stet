@@ -2,6 +2,7 @@
 import widgets/tabs
 import ../focus { Topic }
 import ./mistakes_panel { MistakesPanel }
+import ./seasons_panel { SeasonsPanel }
 import ./worth_panel { WorthPanel }
 
 pub view Study() {
@@ -19,6 +20,7 @@ pub view Study() {
       match focus.topic {
         :worth => <WorthPanel/>
         :mistakes => <MistakesPanel/>
+        :seasons => <SeasonsPanel/>
       }
     </tabs.Panel>
   </section>

@@ -3,6 +3,12 @@ import ../rules/contest { Score }
 
 pub fn error_text(score: Score) -> Text { "{score.error().to_fixed(2)}°" }
 
+pub fn gain_text(score: Score, average: Score) -> Text {
+  if score.squares == average.squares { return "Level with the average" }
+  side = if score.squares < average.squares { "better" } else { "worse" }
+  "{score.gain_over(average).abs().to_fixed(1)}% {side} than the average"
+}
+
 pub fn correlation_text(correlation: F64) -> Text { signed(correlation, 2) }
 
 // Writes a plus or a true minus, unless the number shows as zero.
