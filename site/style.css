@@ -5,6 +5,7 @@
 :root {
   --font-heading: "Iowan Old Style", Charter, Georgia, "Liberation Serif", serif;
   --radius: 8px;
+  --background: var(--card);
   --paper: light-dark(#eef1f6, #0e1119);
   --blend: light-dark(#4338ca, #a5a8ff);
   --warm: light-dark(#d6452f, #f4826c);
@@ -41,7 +42,6 @@ html, body { background: var(--paper) }
 .study { grid-area: study }
 
 .panel {
-  --background: var(--card);
   padding: 1rem 1.25rem;
   border: 1px solid var(--border);
   border-radius: 12px;

@@ -1,3 +1,5 @@
+import widgets/toasts
+import widgets/tooltips
 import ./views/mixer { Mixer }
 import ./views/scoreboard { Scoreboard }
 import ./views/study { Study }
@@ -12,4 +14,6 @@ view Page() {
     <Mixer/>
     <Study/>
   </main>
+  <toasts.ToastList/>
+  <tooltips.Tooltips/>
 }

@@ -22,3 +22,15 @@ pub fn rows_of(tab: BrowserTab, table: Str) -> List<Text> {
   width = tab.count(css("{table} thead th"))
   cells.chunks(width).map(row => row.join(" | "))
 }
+
+pub fn save_as(tab: BrowserTab, name: Str) {
+  tab.type("Name", name)
+  tab.click("Save")
+}
+
+// The leaderboard's rows, each as its place, name, error and gain.
+pub fn standings(tab: BrowserTab) -> List<Text> {
+  tab.texts(css(".leaderboard :is(.place, .name, .error, .gain)"))
+    .chunks(4)
+    .map(row => row.join(" "))
+}

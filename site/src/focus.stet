@@ -9,6 +9,7 @@ pub table Topic | label: Str {
   worth         | "Who earns a share"
   mistakes      | "Shared mistakes"
   seasons       | "Seasons"
+  leaderboard   | "Leaderboard"
 }
 
 pub var topic = Topic.worth

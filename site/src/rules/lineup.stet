@@ -3,12 +3,14 @@ import ./blend { Blend }
 import ./briefing { Entrant, plain_average }
 import ./contest { Contest, Scope, Score }
 import ./models { Model }
+import ./shelf { Saved }
 
-pub type Rival = draft(Blend) | average | persistence | model(Model)
+pub type Rival = draft(Blend) | saved(Saved) | average | persistence | model(Model)
 
 pub fn Rival.entrant(self) -> Entrant {
   match self {
     :draft(blend) => :blend(blend)
+    :saved(saved) => :blend(saved.blend)
     :average => :blend(plain_average)
     :persistence => :persistence
     :model(model) => :blend(Blend.alone(model))
@@ -18,6 +20,7 @@ pub fn Rival.entrant(self) -> Entrant {
 pub fn Rival.label(self) -> Text {
   match self {
     :draft(_) => "Your blend"
+    :saved(saved) => saved.name
     :average => "Plain average"
     :persistence => "Tomorrow = today"
     :model(model) => model.label

@@ -57,4 +57,4 @@ h2 { margin-inline-end: auto }
 
 .slider input:focus-visible { outline: 2px solid var(--ring); border-radius: 4px }
 
-.note { padding-top: 0.6rem; border-top: 1px solid var(--border) }
+.note { padding-block: 0.6rem 0.7rem; border-top: 1px solid var(--border) }

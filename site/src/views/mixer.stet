@@ -1,11 +1,13 @@
 // The sliders and the switches.
 import icons { Icon }
+import widgets/toasts
 import ../dataset
 import ../focus
 import ../rules/bias { window_days }
 import ../rules/models { Model, Range }
 import ../workbench
 import ./parts { ModelName, ShareBar }
+import ./save_form { SaveForm }
 import ./words { error_text }
 
 pub view Mixer() {
@@ -30,7 +32,13 @@ pub view Mixer() {
       "A model's bias is its mean error over the last {window_days} days, from only the readings "
       "that had arrived when the forecast was issued."
     </p>
+    <SaveForm blend={workbench.blend} on.saved={celebrate()}/>
   </section>
+}
+
+fn celebrate() {
+  focus.show_topic(:leaderboard)
+  toasts.show("Saved to the leaderboard.", kind: :success)
 }
 
 view Channel(model: Model) {

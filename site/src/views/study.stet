@@ -1,6 +1,7 @@
 // The tabs that take the score apart.
 import widgets/tabs
 import ../focus { Topic }
+import ./leaderboard { Leaderboard }
 import ./mistakes_panel { MistakesPanel }
 import ./seasons_panel { SeasonsPanel }
 import ./worth_panel { WorthPanel }
@@ -21,6 +22,7 @@ pub view Study() {
         :worth => <WorthPanel/>
         :mistakes => <MistakesPanel/>
         :seasons => <SeasonsPanel/>
+        :leaderboard => <Leaderboard/>
       }
     </tabs.Panel>
   </section>

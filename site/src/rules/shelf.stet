@@ -1,0 +1,48 @@
+// The blends that have been saved. Only their settings are kept, and never their scores, so that
+// every score on the leaderboard is worked out afresh on the same days.
+import json { Json }
+import unicode
+import ./blend { Blend }
+
+pub const longest_name = 40
+
+pub data Saved { name: Text, blend: Blend }
+pub Saved is Json
+
+pub type Shelf { pub readonly blends: List<Saved> = [] }
+  where every later in 0..blends.size {
+    every earlier in 0..later { blends[earlier].name != blends[later].name }
+  }
+
+pub Shelf is Json
+
+pub fn Shelf.new() -> Shelf { Shelf {} }
+
+pub type Refusal = no_name | long_name | name_taken | already_saved(name: Text)
+
+// Returns the name as it's kept.
+pub fn Shelf.add(edit self, typed_name: Str, blend: Blend) -> Text {
+  // Saving never replaces or disturbs another blend.
+  claim if succeeds { @blends == old @blends + [Saved { name: result, blend }] }
+  claim if fails { identical(self, old self) }
+
+  name = unicode.trim(typed_name)
+  if name.is_empty() { fail Refusal.no_name }
+  if name.char_count() > longest_name { fail Refusal.long_name }
+  if @name_of(blend) is some(other) { fail Refusal.already_saved(other) }
+  if @blends.any(saved => are_alike(saved.name, name)) { fail Refusal.name_taken }
+  @blends.push(Saved { name, blend })
+  name
+}
+
+fn are_alike(a: Str, b: Str) -> Bool { a == b or unicode.name_key(a) == unicode.name_key(b) }
+
+pub fn Shelf.name_of(self, blend: Blend) -> Text? {
+  @blends.first_where(saved => saved.blend == blend)?.name
+}
+
+pub fn Shelf.remove(edit self, unwanted: Saved) {
+  claim @blends == (old @blends).filter(saved => saved != unwanted)
+
+  @blends.retain(saved => saved != unwanted)
+}

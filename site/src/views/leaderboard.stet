@@ -1,0 +1,139 @@
+// Ranks the saved blends against the plain average and persistence.
+import fields
+import icons { Icon }
+import extra/data_table
+import ../collection
+import ../dataset
+import ../rules/blend { Blend }
+import ../rules/calendar { Season }
+import ../rules/contest { Scope }
+import ../rules/lineup { Rival, placings }
+import ../rules/models { Model, Range }
+import ../rules/shelf { Saved }
+import ../workbench
+import ./parts { RangeFilter, ShareBar }
+import ./words { signed }
+
+var season: Season? = none
+var range: Range? = none
+
+data Row { rival: Rival, place: Int, name: Text, error: F64, gain: F64 }
+Row is fields.Fields
+
+fn rivals() -> List<Rival> {
+  var all: List<Rival> = [:average, :persistence]
+  for saved in collection.shelf.blends { all.push(:saved(saved)) }
+  if collection.shelf.name_of(workbench.blend) is none { all.push(:draft(workbench.blend)) }
+  all
+}
+
+fn rows_in(scope: Scope) -> List<Row> {
+  average = dataset.contest.score(Rival.average.entrant(), scope: scope)
+  placings(dataset.contest, rivals(), scope).map(it => Row {
+    rival: it.rival,
+    place: it.place,
+    name: it.rival.label(),
+    error: it.score.error(),
+    gain: it.score.gain_over(average),
+  })
+}
+
+// A saved blend may have been given a benchmark's name.
+fn id_of(row: Row) -> Text {
+  if row.rival is :saved(_) { "saved {row.name}" } else { row.name }
+}
+
+pub view Leaderboard() {
+  live rows = rows_in(Scope { season: @season, range: @range })
+  live columns = [
+    data_table.column("place", "Place", cell_class: "card-top"),
+    data_table.column("name", "Blend", cell_class: "wrap"),
+    data_table.column("shares", "Near and distant shares", has_data: false),
+    data_table.column("error", "Error"),
+    data_table.column("gain", "Gain on average"),
+    data_table.actions_column("Actions", width: 140),
+  ]
+  live table = data_table.table(@rows, id_of, @columns, default_sort: "place")
+
+  <header class="intro">
+    <div>
+      <h2>"Leaderboard"</h2>
+      <p id="same-days">
+        "Everyone is ranked on the same {dataset.contest.day_count(season: @season)} days."
+      </p>
+    </div>
+    <div class="row">
+      <select aria-label="Season" value={edit @season}>
+        <option value="">"Whole year"</option>
+        for choice in Season.all { <option value={choice.name}>{choice.label}</option> }
+      </select>
+      <RangeFilter range={edit @range}/>
+    </div>
+  </header>
+  <data_table.Table table={@table} label="Leaderboard" class="leaderboard">
+    view cell(row, field) {
+      match field {
+        "place" => <span class="place" class.first={row.place == 1}>"{row.place}"</span>
+        "name" => <Name rival={row.rival}/>
+        "shares" => if row.rival.entrant() is :blend(blend) { <Recipe blend={blend}/> }
+        "error" => <strong class="error">"{row.error.to_fixed(3)}°"</strong>
+        "gain" => <span class="gain" class.success={row.gain > 0.0}>"{signed(row.gain, 1)}%"</span>
+        else => if row.rival is :saved(saved) { <Actions saved={saved}/> }
+      }
+    }
+  </data_table.Table>
+  if @table.page_count > 1 { <data_table.Footer table={@table}/> }
+  if collection.shelf.blends.is_empty() {
+    <p class="empty">"Nothing is saved yet. Name your blend under the sliders to keep it here."</p>
+  }
+  <p class="note">
+    "A day counts if it has a reading and, at every lead, a forecast from some model and an earlier "
+    "reading to repeat. No blend can skip one. These scores are in hindsight, so a blend that's tuned "
+    "to this year would probably do a little worse in the next."
+  </p>
+}
+
+view Name(rival: Rival) {
+  <div class="entrant" class.current={is_on_sliders(rival)}>
+    <strong class="name">{rival.label()}</strong>
+    <small>{remark(rival)}</small>
+  </div>
+}
+
+fn is_on_sliders(rival: Rival) -> Bool {
+  rival is :draft(_) or (rival is :saved(saved) and saved.blend == workbench.blend)
+}
+
+fn remark(rival: Rival) -> Text {
+  match rival {
+    :draft(_) => "Not saved yet"
+    :saved(saved) => if saved.blend == workbench.blend { "On the sliders" } else { "" }
+    :average | :persistence | :model(_) => "Benchmark"
+  }
+}
+
+view Recipe(blend: Blend) {
+  live corrected = Model.all.filter(model => blend.corrects(model)).map(model => model.label)
+
+  <div class="recipe">
+    <ShareBar shares={blend.near}/>
+    <ShareBar shares={blend.distant}/>
+    if not @corrected.is_empty() { <small>"Bias removed: {@corrected.join(", ")}"</small> }
+  </div>
+}
+
+view Actions(saved: Saved) {
+  <div class="actions">
+    <button class="small" aria-label="Load {saved.name}" on.click={workbench.load(saved.blend)}>
+      "Load"
+    </button>
+    <button
+      class="ghost icon small"
+      aria-label="Delete {saved.name}"
+      data-tip="Delete"
+      on.click={collection.delete(saved)}
+    >
+      <Icon name={icons.trash_2}/>
+    </button>
+  </div>
+}

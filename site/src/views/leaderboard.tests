@@ -1,0 +1,122 @@
+import test_tabs { BrowserTab, css, open_tab, role, wait }
+import ../driving { add_elder, near_shares, save_as, shown_error, standings }
+
+with test_tabs
+
+fn open_with_one_saved() -> BrowserTab {
+  tab = open_tab("/")
+  add_elder(tab)
+  save_as(tab, "Odd couple")
+  tab
+}
+
+const with_one_saved: List<Text> = [
+  "1 Odd couple 1.451° +1.4%",
+  "2 Plain average 1.472° 0.0%",
+  "3 Tomorrow = today 3.932° −167.1%",
+]
+
+test "before anything is saved, the draft stands between the benchmarks" {
+  tab = open_tab("/")
+  tab.click("Leaderboard")
+  expect standings(tab) == [
+    "1 Plain average 1.472° 0.0%",
+    "2 Your blend 1.705° −15.8%",
+    "3 Tomorrow = today 3.932° −167.1%",
+  ]
+  expect tab.count(css(".empty")) == 1
+}
+
+test "a saved blend is ranked, outlasts a reload, and can be loaded" {
+  tab = open_with_one_saved()
+  expect standings(tab) == with_one_saved and tab.value("Name") == ""
+  tab.click("Equal shares")
+  tab.reload()
+  tab.click("Leaderboard")
+  expect standings(tab)[1..3] == ["2 Plain average 1.472° 0.0%", "2 Your blend 1.472° 0.0%"]
+  tab.click("Load Odd couple")
+  expect near_shares(tab) == "80% 0% 0% 0% 20%" and shown_error(tab) == "1.45°"
+  expect standings(tab) == with_one_saved
+}
+
+test "a blend of a model that's often missing changes neither the days nor the others' scores" {
+  tab = open_with_one_saved()
+  tab.type("Cirrus, near", "100")
+  tab.type("Cirrus, distant", "100")
+  save_as(tab, "All Cirrus")
+  expect standings(tab)[..3] == with_one_saved[..2] + ["3 All Cirrus 2.172° −47.5%"]
+  expect tab.is_visible("Everyone is ranked on the same 347 days.")
+}
+
+test "a season and a range apply to everyone" {
+  tab = open_with_one_saved()
+  tab.type("Season", "Winter")
+  tab.click("Near")
+  expect tab.is_visible("Everyone is ranked on the same 84 days.")
+  expect standings(tab) == [
+    "1 Plain average 1.242° 0.0%",
+    "2 Odd couple 1.416° −14.0%",
+    "3 Tomorrow = today 3.877° −212.2%",
+  ]
+}
+
+test "a save that's refused says why, until the name or the blend changes" {
+  tab = open_with_one_saved()
+  tab.click("Save")
+  expect tab.texts(css("form p")) == ["Give the blend a name first."]
+  save_as(tab, "Again")
+  expect tab.texts(css("form p")) == ["This blend is already saved, as “Odd couple”."]
+  tab.click("Equal shares")
+  expect tab.count(css("form p")) == 0 and tab.value("Name") == "Again"
+  save_as(tab, "odd COUPLE")
+  expect tab.texts(css("form p")) == ["Another blend has that name."]
+}
+
+test "a blend may have a benchmark's name" {
+  tab = open_tab("/")
+  save_as(tab, "Plain average")
+  expect standings(tab)[..2] == ["1 Plain average 1.472° 0.0%", "2 Plain average 1.705° −15.8%"]
+}
+
+test "a deleted blend can be restored" {
+  tab = open_with_one_saved()
+  tab.click("Delete Odd couple")
+  expect standings(tab)[0] == "1 Your blend 1.451° +1.4%"
+  tab.click("Restore")
+  expect standings(tab) == with_one_saved
+}
+
+test "restoring doesn't replace a blend that has taken the name since" {
+  tab = open_with_one_saved()
+  tab.click("Delete Odd couple")
+  tab.click("Equal shares")
+  save_as(tab, "Odd couple")
+  tab.click("Restore")
+  expect tab.is_visible("Another blend has that name.")
+  expect standings(tab)[1] == "1 Odd couple 1.472° 0.0%"
+}
+
+test "two tabs save to one leaderboard" {
+  (first, second) = (open_tab("/"), open_tab("/"))
+  add_elder(first)
+  first.type("Name", "Mine")
+  second.type("Name", "Mine")
+  first.click("Save")
+  second.click("Save")
+  expect second.is_visible("Another blend has that name.")
+  save_as(second, "Yours")
+  wait(1s)
+  expect first.texts(css(".name")) == ["Mine", "Plain average", "Yours", "Tomorrow = today"]
+}
+
+test "the page doesn't say that a blend was saved when the storage is full" {
+  tab = open_tab("/")
+  tab.set_storage_full(true)
+  save_as(tab, "No room")
+  expect tab.texts(css("form p")) == ["This browser has no room to save it."]
+  tab.set_storage_full(false)
+  tab.click("Save")
+  tab.reload()
+  tab.click("Leaderboard")
+  expect standings(tab)[1] == "2 No room 1.705° −15.8%"
+}
