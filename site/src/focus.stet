@@ -9,12 +9,15 @@ pub table Topic | label: Str {
   worth         | "Who earns a share"
   mistakes      | "Shared mistakes"
   seasons       | "Seasons"
+  days          | "Day by day"
   leaderboard   | "Leaderboard"
 }
 
 pub var topic = Topic.worth
 
 pub fn show_topic(wanted: Topic) { @topic = wanted }
+
+pub fn show_lead(wanted: Lead) { @lead = wanted }
 
 pub fn show_range(wanted: Range) {
   if wanted != @range { @lead = wanted.middle_lead }

@@ -10,16 +10,20 @@ pub fn Axis.degrees(values: [F64]) -> Axis {
   step = [0.2, 0.5, 1.0, 2.0, 5.0].first_where(size => most - least <= 6.0 * size) else 10.0
   first = (least / step).floor().to_int_clamped()
   last = max((most / step).ceil().to_int_clamped(), first + 1)
-  var ticks = List<Tick>()
-  for n in first..=last {
-    at = F64(n) * step
-    ticks.push(Tick {
-      at,
-      label: "{at.to_fixed(if step < 1.0 { 1 } else { 0 }).replace("-", "−")}°",
-    })
-  }
-
+  ticks = List.filled_by(
+    last - first + 1,
+    n => degree_tick(F64(first + n) * step, if step < 1.0 { 1 } else { 0 }),
+  )
   Axis { low: F64(first) * step, high: F64(last) * step, ticks }
+}
+
+// `reach` is a whole number of degrees.
+pub fn Axis.around_zero(reach: F64) -> Axis {
+  Axis { low: -reach, high: reach, ticks: [-reach, 0.0, reach].map(at => degree_tick(at, 0)) }
+}
+
+fn degree_tick(at: F64, places: Int) -> Tick {
+  Tick { at, label: "{at.to_fixed(places).replace("-", "−")}°" }
 }
 
 // How far along the axis a value is, from 0 to 100.

@@ -1,6 +1,6 @@
 .plot {
   position: relative;
-  margin: 0.6rem var(--plot-end, 0.6rem) 1.7rem 2.3rem;
+  margin: 1rem var(--plot-end, 0.6rem) 1.7rem 2.3rem;
   font-size: 0.75rem;
   line-height: 1.2;
   color: var(--muted-foreground);

@@ -1,6 +1,7 @@
 // The tabs that take the score apart.
 import widgets/tabs
 import ../focus { Topic }
+import ./days_panel { DaysPanel }
 import ./leaderboard { Leaderboard }
 import ./mistakes_panel { MistakesPanel }
 import ./seasons_panel { SeasonsPanel }
@@ -22,6 +23,7 @@ pub view Study() {
         :worth => <WorthPanel/>
         :mistakes => <MistakesPanel/>
         :seasons => <SeasonsPanel/>
+        :days => <DaysPanel/>
         :leaderboard => <Leaderboard/>
       }
     </tabs.Panel>
