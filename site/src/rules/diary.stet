@@ -1,8 +1,9 @@
 // The year at one lead, a day at a time, including the days that aren't scored.
+import ./bias { window_days }
 import ./blend { Blend }
 import ./briefing { Briefing, Entrant, briefing_for }
 import ./contest { Contest }
-import ./models { Lead, Model }
+import ./models { Lead, Model, longest_lead }
 import ./year { Temperature, Tenths, Year }
 
 pub data Entry { day: Size, high: Temperature?, briefing: Briefing?, is_scored: Bool }
@@ -28,4 +29,47 @@ pub fn Entry.value(self, model: Model, blend: Blend) -> Tenths? {
 // This is none on a day that isn't scored.
 pub fn Entry.miss(self, blend: Blend) -> Tenths? {
   if @is_scored { (try @forecast(blend)) - (try @high) } else { none }
+}
+
+pub type Exclusion = no_reading | too_early | no_model
+
+// Why this day isn't scored, or none if it is.
+pub fn Entry.exclusion(self, year: Year) -> Exclusion? {
+  if @is_scored { return none }
+  if @high is none { return :no_reading }
+  for lead in 1..=longest_lead {
+    if Model.all.all(model => year.forecast(@day, lead, model) is none) { return :no_model }
+  }
+
+  :too_early
+}
+
+// Where a day's reading stood on the evening that a forecast was issued.
+pub table Evidence | label: Str {
+  arrived          | "had arrived"
+  late             | "still on the way"
+  lost             | "lost"
+  future           | "yet to happen"
+}
+
+// Covers the days from the start of the bias's window to the day that's forecast.
+pub fn evidence_for(year: Year, day: Size, lead: Lead) -> List<(Int, Evidence)> {
+  issued = Int(day) - lead
+  first = max(0, issued - window_days + 1)
+  List.filled_by(day - first + 1, n => (first + n, evidence_of(year, first + n, issued)))
+}
+
+fn evidence_of(year: Year, day: Int, issued: Int) -> Evidence {
+  if day > issued { return :future }
+  if year.known_high(day, issued) is not none { return :arrived }
+  if year.reading(day) is none { :lost } else { :late }
+}
+
+// The first day after `day` that's wanted, going on from the start of the year after its end.
+pub fn next_day(entries: [Entry], day: Size, is_wanted: fn(Entry) -> Bool) -> Size? {
+  (entries[day + 1..].first_where(is_wanted) else try entries.first_where(is_wanted)).day
+}
+
+pub fn Entry.lacks_a_model(self) -> Bool {
+  @briefing is some(briefing) and Model.all.any(model => not briefing.panel.has(model))
 }

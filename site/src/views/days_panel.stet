@@ -2,13 +2,27 @@
 import icons { Icon }
 import ../dataset
 import ../focus
-import ../rules/calendar { DayOfYear, Month, date_text, days_in_year, month_of }
-import ../rules/diary { diary }
+import ../rules/calendar { DayOfYear, Month, days_in_year, month_of }
+import ../rules/diary { Entry, diary, evidence_for, next_day }
 import ../rules/models { longest_lead }
 import ./day_charts { MonthChart, YearChart }
+import ./day_sheet { DaySheet }
+import ../workbench
 
 // Cirrus is down in the middle of February, which makes that a telling place to start.
 var day: DayOfYear = 45
+
+fn go_to(found: Size?) {
+  if found is some(wanted) { @day = wanted }
+}
+
+fn worst_day(entries: [Entry]) -> Size? {
+  entries.max_by(entry => entry.miss(workbench.blend).map(miss => miss.abs()) else -1)?.day
+}
+
+fn waited_for_a_reading(entry: Entry) -> Bool {
+  evidence_for(dataset.year, entry.day, focus.lead).any(((_, kind)) => kind == :late)
+}
 
 pub view DaysPanel() {
   live entries = diary(dataset.year, dataset.contest, focus.lead)
@@ -48,11 +62,24 @@ pub view DaysPanel() {
     >
       <Icon name={icons.chevron_right}/>
     </button>
+    <div class="row end jumps">
+      <span class="muted">"Find"</span>
+      <button class="small" on.click={go_to(worst_day(@entries))}>"My worst miss"</button>
+      <button
+        class="small"
+        on.click={go_to(next_day(@entries, @day, entry => entry.lacks_a_model()))}
+      >
+        "A missing model"
+      </button>
+      <button class="small" on.click={go_to(next_day(@entries, @day, waited_for_a_reading))}>
+        "A late reading"
+      </button>
+    </div>
   </div>
   <MonthChart
     entries={@entries[@month.first..@month.first + @month.length]}
     day={@day}
     on.pick={@day = value}
   />
-  <h3 id="date">{date_text(@day)}</h3>
+  <DaySheet entry={@entries[@day]} lead={focus.lead}/>
 }

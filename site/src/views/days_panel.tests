@@ -1,5 +1,5 @@
 import test_tabs { BrowserTab, css, open_tab }
-import ../driving { add_elder }
+import ../driving { add_elder, rows_of }
 
 with test_tabs
 
@@ -54,4 +54,58 @@ test "the charts are drawn from the blend, the readings and the models that ran"
   // Cirrus's line is in two pieces, since it was down for a week.
   expect strokes_in(path_of(tab, ".forecasts .model-cirrus")) == 2
   expect strokes_in(path_of(tab, ".forecasts .model-atlas")) == 1
+}
+
+fn figures(tab: BrowserTab) -> Text { tab.texts(css(".sheet dd")).join(" ") }
+
+test "a day's workings show a missing model's share passing to the others" {
+  tab = open_days()
+  tab.click("Equal shares")
+  tab.type("Elder, distant", "40")
+  tab.click("Remove bias from Dynamo")
+  expect tab.is_visible("Issued on the evening of 10 February")
+  expect rows_of(tab, ".workings") == [
+    "Atlas | 6.2° | −0.6° | 6.2° | 15% | 17.6%",
+    "Boreal | 6.0° | +0.4° | 6.0° | 15% | 17.6%",
+    "Cirrus | Missing | – | – | 15% | 0.0%",
+    "Dynamo | 3.5° | −1.1° | 4.6° | 15% | 17.6%",
+    "Elder | 2.1° | +1.7° | 2.1° | 40% | 47.1%",
+  ]
+  expect figures(tab) == "1.7° 4.0° +2.3° 2.5°"
+  expect tab.has_text(css("#handover"), "Cirrus didn't run, so 15% passes to the others")
+}
+
+test "a blend of only a missing model still makes a forecast" {
+  tab = open_days()
+  tab.click("2 days ahead")
+  expect tab.has_text(css("#handover"), "had no share to pass on")
+  tab.type("Cirrus, near", "100")
+  expect tab.has_text(css("#handover"), "the others count equally")
+  expect figures(tab) == "1.7° 1.3° −0.4° 0.7°"
+}
+
+test "a reading that was late isn't among those that a correction could know" {
+  tab = open_days()
+  expect tab.texts(css(".tally li")) == ["28 had arrived", "5 yet to happen"]
+  tab.click("A late reading")
+  expect shown_date(tab) == "26 February"
+  expect tab.texts(css(".tally li")) == ["27 had arrived", "1 still on the way", "5 yet to happen"]
+}
+
+test "the worst miss and the next missing model can be found" {
+  tab = open_days()
+  tab.click("My worst miss")
+  expect shown_date(tab) == "21 January" and figures(tab).contains("−6.2°")
+  tab.click("A missing model")
+  expect shown_date(tab) == "15 February"
+}
+
+test "a day that isn't scored says why" {
+  tab = open_days()
+  expect tab.count(css("#exclusion")) == 0
+  tab.type("Month", "January")
+  expect tab.has_text(css("#exclusion"), "before there were any readings")
+  tab.type("Month", "September")
+  for _ in 0..9 { tab.click("Next day") }
+  expect tab.has_text(css("#exclusion"), "a power cut") and figures(tab).ends_with("– – –")
 }

@@ -1,7 +1,18 @@
 // How the page writes its numbers.
 import ../rules/contest { Score }
+import ../rules/year { Tenths }
 
 pub fn error_text(score: Score) -> Text { "{score.error().to_fixed(2)}°" }
+
+pub fn temperature_text(given: Tenths?) -> Text {
+  tenths = given else return "–"
+  "{(F64(tenths) / 10.0).to_fixed(1).replace("-", "−")}°"
+}
+
+pub fn difference_text(given: Tenths?) -> Text {
+  tenths = given else return "–"
+  "{signed(F64(tenths) / 10.0, 1)}°"
+}
 
 pub fn gain_text(score: Score, average: Score) -> Text {
   if score.squares == average.squares { return "Level with the average" }
