@@ -16,3 +16,5 @@ pub live model_scores = Model.all.map(model => @contest.score(:blend(Blend.alone
 
 pub live best_model =
   Model.all.min_by(model => @model_scores[Int(model)].squares) else panic("there are no models")
+
+pub live best_model_score = @model_scores[Int(@best_model)]

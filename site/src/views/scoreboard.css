@@ -15,6 +15,7 @@ dl { gap: 0.8rem }
 dt { color: var(--muted-foreground); font-weight: 400 }
 dd { margin: 0; font-weight: 600; font-variant-numeric: tabular-nums }
 
+.whole-row { grid-column: 1 / -1 }
 .note { margin-top: 0.35rem }
 
 @media (width < 40rem) {

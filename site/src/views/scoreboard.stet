@@ -5,6 +5,7 @@ import ../rules/models { Range }
 import ../workbench
 import ../rules/lineup { Rival }
 import ./bars { Bar, Bars }
+import ./goal_list { GoalList }
 import ./words { error_text }
 
 fn bar(rival: Rival, score: Score) -> Bar { Bar { rival, label: rival.label(), score } }
@@ -17,7 +18,7 @@ pub view Scoreboard() {
     Bar {
       rival: :model(@best),
       label: "Best model, {@best.label}",
-      score: dataset.model_scores[Int(@best)],
+      score: dataset.best_model_score,
     },
     bar(:persistence, dataset.persistence_score),
   ]
@@ -44,5 +45,6 @@ pub view Scoreboard() {
         "days. Shorter is better."
       </p>
     </div>
+    <GoalList class="whole-row"/>
   </section>
 }
