@@ -2,6 +2,7 @@ import widgets/toasts
 import widgets/tooltips
 import ./views/mixer { Mixer }
 import ./views/scoreboard { Scoreboard }
+import ./views/sharing { Arrival }
 import ./views/study { Study }
 
 view Page() {
@@ -14,6 +15,7 @@ view Page() {
     <Mixer/>
     <Study/>
   </main>
+  <Arrival/>
   <toasts.ToastList/>
   <tooltips.Tooltips/>
 }

@@ -15,6 +15,6 @@ select { width: auto }
 
 .entrant { overflow-wrap: anywhere }
 small { display: block; font-size: 0.75rem; color: var(--muted-foreground); white-space: normal }
-.recipe { display: grid; gap: 3px; width: 11.5rem }
+.shares { width: 11.5rem }
 .actions { display: flex; justify-content: end; gap: 0.15rem }
 .empty { margin-bottom: 0.8rem; padding: 1.2rem }

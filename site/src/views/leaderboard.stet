@@ -4,14 +4,14 @@ import icons { Icon }
 import extra/data_table
 import ../collection
 import ../dataset
-import ../rules/blend { Blend }
 import ../rules/calendar { Season }
 import ../rules/contest { Scope }
 import ../rules/lineup { Rival, placings }
-import ../rules/models { Model, Range }
+import ../rules/models { Range }
 import ../rules/shelf { Saved }
 import ../workbench
-import ./parts { RangeFilter, ShareBar }
+import ./parts { RangeFilter, Recipe }
+import ./sharing
 import ./words { signed }
 
 var season: Season? = none
@@ -75,7 +75,9 @@ pub view Leaderboard() {
       match field {
         "place" => <span class="place" class.first={row.place == 1}>"{row.place}"</span>
         "name" => <Name rival={row.rival}/>
-        "shares" => if row.rival.entrant() is :blend(blend) { <Recipe blend={blend}/> }
+        "shares" => if row.rival.entrant() is :blend(blend) {
+          <div class="shares"><Recipe blend={blend}/></div>
+        }
         "error" => <strong class="error">"{row.error.to_fixed(3)}°"</strong>
         "gain" => <span class="gain" class.success={row.gain > 0.0}>"{signed(row.gain, 1)}%"</span>
         else => if row.rival is :saved(saved) { <Actions saved={saved}/> }
@@ -112,20 +114,18 @@ fn remark(rival: Rival) -> Text {
   }
 }
 
-view Recipe(blend: Blend) {
-  live corrected = Model.all.filter(model => blend.corrects(model)).map(model => model.label)
-
-  <div class="recipe">
-    <ShareBar shares={blend.near}/>
-    <ShareBar shares={blend.distant}/>
-    if not @corrected.is_empty() { <small>"Bias removed: {@corrected.join(", ")}"</small> }
-  </div>
-}
-
 view Actions(saved: Saved) {
   <div class="actions">
     <button class="small" aria-label="Load {saved.name}" on.click={workbench.load(saved.blend)}>
       "Load"
+    </button>
+    <button
+      class="ghost icon small"
+      aria-label="Copy a link to {saved.name}"
+      data-tip="Copy a link"
+      on.click={sharing.copy_link(saved)}
+    >
+      <Icon name={icons.link}/>
     </button>
     <button
       class="ghost icon small"

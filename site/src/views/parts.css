@@ -10,3 +10,6 @@
 
 .share-bar { display: flex; height: 0.5rem; border-radius: 3px; overflow: hidden }
 .share-bar > span { background: var(--tone); print-color-adjust: exact }
+
+.recipe { display: grid; gap: 3px }
+.recipe small { font-size: 0.75rem; color: var(--muted-foreground); white-space: normal }

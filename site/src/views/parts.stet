@@ -1,5 +1,6 @@
 // Small pieces that several panels use.
 import ../focus
+import ../rules/blend { Blend }
 import ../rules/models { Model, Range }
 import ../rules/shares { Shares }
 
@@ -10,14 +11,19 @@ pub view ModelName(model: Model) {
 
 // A bar that's divided as the shares are.
 pub view ShareBar(shares: Shares) {
-  <span class="share-bar" role="img" aria-label={shares_text(shares)}>
+  <span
+    class="share-bar"
+    role="img"
+    aria-label={shares_text(shares)}
+    data-tip={shares_text(shares)}
+  >
     for model in Model.all {
       <span class="model-{model.name}" style.width="{shares.of(model)}%"></span>
     }
   </span>
 }
 
-pub fn shares_text(shares: Shares) -> Text {
+fn shares_text(shares: Shares) -> Text {
   present = Model.all.filter(model => shares.of(model) > 0)
   present.map(model => "{model.label} {shares.of(model)}%").join(", ")
 }
@@ -39,5 +45,16 @@ pub view RangeFilter(edit range: Range?) {
     for choice in Range.all {
       <button aria-pressed={@range == choice} on.click={@range = choice}>{choice.label}</button>
     }
+  </div>
+}
+
+// A blend at a glance, with its near shares above its distant ones.
+pub view Recipe(blend: Blend) {
+  live corrected = Model.all.filter(model => blend.corrects(model)).map(model => model.label)
+
+  <div class="recipe">
+    <ShareBar shares={blend.near}/>
+    <ShareBar shares={blend.distant}/>
+    if not @corrected.is_empty() { <small>"Bias removed: {@corrected.join(", ")}"</small> }
   </div>
 }

@@ -1,0 +1,48 @@
+import test_tabs { BrowserTab, css, open_tab }
+import ../driving { add_elder, near_shares, save_as, shown_error, standings }
+
+with test_tabs
+
+// The part of a copied link that follows the site's own address.
+fn link_to_odd_couple() -> Text {
+  tab = open_tab("/", browser: "sender")
+  add_elder(tab)
+  save_as(tab, "Tom & Zoë's #1")
+  tab.click("Copy a link to Tom & Zoë's #1")
+  link = tab.copied() else panic("nothing was copied")
+  expect link.starts_with("http")
+  "/?{link.cut('?').1 else ""}"
+}
+
+fn save_offer(tab: BrowserTab) { tab.click(css("dialog button", text: "Save")) }
+
+test "a classmate's link adds the blend to the leaderboard, and leaves the sliders alone" {
+  tab = open_tab(link_to_odd_couple())
+  expect tab.has_text(css("#offer"), "Its error is 1.45°. 1.4% better than the average.")
+  save_offer(tab)
+  expect standings(tab)[0] == "1 Tom & Zoë's #1 1.451° +1.4%" and shown_error(tab) == "1.71°"
+  tab.reload()
+  expect tab.count(css("dialog[open]")) == 0
+}
+
+test "a link that's opened twice doesn't save the blend twice" {
+  link = link_to_odd_couple()
+  tab = open_tab(link)
+  save_offer(tab)
+  tab.visit(link)
+  save_offer(tab)
+  expect tab.has_text(css("dialog"), "already saved")
+}
+
+test "a shared blend can be tried without saving it" {
+  tab = open_tab(link_to_odd_couple())
+  tab.click("Put it on the sliders")
+  expect near_shares(tab) == "80% 0% 0% 0% 20%" and tab.count(css("dialog[open]")) == 0
+}
+
+test "a link that's been cut short says so" {
+  tab = open_tab(link_to_odd_couple().first_bytes(14))
+  expect tab.is_visible("This link is damaged")
+  tab.click("Close")
+  expect tab.count(css("dialog[open]")) == 0
+}
