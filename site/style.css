@@ -26,9 +26,6 @@ html, body { background: var(--paper) }
 .tone-observed { --tone: var(--foreground) }
 
 .masthead, .desk { max-width: 88rem; margin-inline: auto; padding-inline: 1.25rem }
-.masthead { display: flex; flex-wrap: wrap; align-items: baseline; gap: 0 1rem; padding-block: 1.1rem 0.8rem }
-.masthead h1 { font-size: 1.65rem }
-.masthead p { color: var(--muted-foreground) }
 
 .desk {
   display: grid;

@@ -62,3 +62,11 @@ test "the sliders outlast a reload, and another tab has its own" {
   tab.reload()
   expect shown_error(tab) == "1.45°" and shown_error(open_tab("/")) == "1.71°"
 }
+
+test "the year can be downloaded" {
+  tab = open_tab("/")
+  tab.click("Download the data")
+  [file] = tab.downloads() else panic("there should be one download")
+  lines = file.text().trim().lines()
+  expect lines.size == 1 + 365 * 6 and lines[1] == "1,1,2.6,0,1.3,3.1,2.2,1.1,3.9"
+}
