@@ -1,5 +1,6 @@
-import test_tabs { css, open_tab }
-import ./driving { add_elder, distant_shares, near_shares, shown_error }
+import test_tabs { css, open_tab, role }
+import ./driving { add_elder, distant_shares, near_shares, save_as, shown_error }
+import ./focus { Topic }
 
 with test_tabs
 
@@ -26,7 +27,7 @@ test "removing a drifting model's bias helps it" {
   tab.type("Dynamo, distant", "100")
   expect shown_error(tab) == "2.52°"
   tab.click("Remove bias from Dynamo")
-  expect shown_error(tab) == "1.70°"
+  expect shown_error(tab) == "1.70°" and tab.is_visible("2.52° → 1.70° alone")
   tab.click("Remove bias from Dynamo")
   expect shown_error(tab) == "2.52°"
 }
@@ -69,4 +70,15 @@ test "the year can be downloaded" {
   [file] = tab.downloads() else panic("there should be one download")
   lines = file.text().trim().lines()
   expect lines.size == 1 + 365 * 6 and lines[1] == "1,1,2.6,0,1.3,3.1,2.2,1.1,3.9"
+}
+
+test "every panel fits a phone" {
+  set_time_limit(2m)
+  tab = open_tab("/")
+  tab.resize(375, 740)
+  save_as(tab, "W".repeat(40))
+  for topic in Topic.all {
+    tab.click(role(:tab, topic.label))
+    expect not tab.overflows_horizontally(css("html"))
+  }
 }

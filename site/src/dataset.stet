@@ -2,7 +2,7 @@
 import ./rules/blend { Blend }
 import ./rules/briefing { plain_average }
 import ./rules/contest { Contest }
-import ./rules/models { Model }
+import ./rules/models { Model, model_count }
 import ./rules/weather { made_up_year }
 
 pub live year = made_up_year()
@@ -13,6 +13,10 @@ pub live persistence_score = @contest.score(:persistence)
 
 // Each model's score with all of the share and no correction, in the order of `Model.all`.
 pub live model_scores = Model.all.map(model => @contest.score(:blend(Blend.alone(model))))
+
+pub live corrected_scores = Model.all.map(model => {
+  @contest.score(:blend(Blend { ..Blend.alone(model), removes_bias: [true; model_count] }))
+})
 
 pub live best_model =
   Model.all.min_by(model => @model_scores[Int(model)].squares) else panic("there are no models")

@@ -15,8 +15,8 @@ pub fn Goal.label(self) -> Text {
 }
 
 pub table hint(goal: Goal) -> Str {
-  :best_model => "Atlas is the best model and Elder is the worst. Slide Elder up a little anyway."
-  :average    => "That's harder. Near and distant days want different models, so tune each column."
+  :best_model => "Atlas is the best model and Elder is the worst. Try giving Elder about a fifth anyway."
+  :average    => "The average is tough. Near and distant days want different models, so tune each column."
   :target     => "Only some models have a bias that's worth removing. Those may then earn a larger share."
 }
 

@@ -11,7 +11,9 @@ pub fn as_csv(year: Year) -> Text {
     days_late = record.reading.map(reading => "{reading.days_late}") else ""
     for lead in 1..=longest_lead {
       forecasts = Model.all.map(model => in_degrees(year.forecast(day, lead, model)))
-      writer.write_row(["{day + 1}", "{lead}", in_degrees(record.reading?.high), days_late] + forecasts)
+      writer.write_row(
+        ["{day + 1}", "{lead}", in_degrees(record.reading?.high), days_late] + forecasts
+      )
     }
   }
 

@@ -91,7 +91,12 @@ view Workings(panel: Panel, lead: Lead) {
   ]
   live table = data_table.table(rows_for(panel, lead), row => row.model.name, @columns)
 
-  <data_table.Table table={@table} label="The blend's workings" cards={false} class="workings">
+  <data_table.Table
+    table={@table}
+    label="The blend's workings"
+    cards={false}
+    class="workings tight"
+  >
     view cell(row, field) {
       match field {
         "model" => <ModelName model={row.model}/>

@@ -14,9 +14,12 @@ li {
   transition: background-color 0.3s, color 0.3s;
 }
 .met { background: var(--success-soft); color: var(--success) }
-p { margin: 0 }
+p { margin: 0; font-weight: 500; color: var(--blend) }
 
 /* Every hint takes the same room, so that a slider below doesn't move while it's being dragged. */
+@media (width < 64rem) {
+  p { min-height: 2lh }
+}
 @media (width < 40rem) {
   p { min-height: 3lh }
 }

@@ -5,7 +5,7 @@ with test_tabs
 
 test "following the first hint meets the first goal" {
   tab = open_tab("/")
-  expect tab.count(css(".met")) == 0 and tab.has_text(css("#hint"), "Slide Elder up")
+  expect tab.count(css(".met")) == 0 and tab.has_text(css("#hint"), "Try giving Elder")
   tab.type("Elder, near", "10")
   expect tab.count(css(".met")) == 1 and tab.has_text(css("#hint"), "tune each column")
   add_elder(tab)

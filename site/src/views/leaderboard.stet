@@ -46,14 +46,13 @@ fn id_of(row: Row) -> Text {
 pub view Leaderboard() {
   live rows = rows_in(Scope { season: @season, range: @range })
   live columns = [
-    data_table.column("place", "Place", cell_class: "card-top"),
-    data_table.column("name", "Blend", cell_class: "wrap"),
-    data_table.column("shares", "Near and distant shares", has_data: false),
-    data_table.column("error", "Error"),
-    data_table.column("gain", "Gain on average"),
+    data_table.column("name", "Blend", sortable: false, cell_class: "wrap"),
+    data_table.column("shares", "Near and distant", has_data: false),
+    data_table.column("error", "Error", sortable: false),
+    data_table.column("gain", "Gain", sortable: false),
     data_table.actions_column("Actions", width: 140),
   ]
-  live table = data_table.table(@rows, id_of, @columns, default_sort: "place")
+  live table = data_table.table(@rows, id_of, @columns)
 
   <header class="intro">
     <div>
@@ -62,7 +61,7 @@ pub view Leaderboard() {
         "Everyone is ranked on the same {dataset.contest.day_count(season: @season)} days."
       </p>
     </div>
-    <div class="row">
+    <div class="row filters">
       <select aria-label="Season" value={edit @season}>
         <option value="">"Whole year"</option>
         for choice in Season.all { <option value={choice.name}>{choice.label}</option> }
@@ -73,8 +72,7 @@ pub view Leaderboard() {
   <data_table.Table table={@table} label="Leaderboard" class="leaderboard">
     view cell(row, field) {
       match field {
-        "place" => <span class="place" class.first={row.place == 1}>"{row.place}"</span>
-        "name" => <Name rival={row.rival}/>
+        "name" => <Name rival={row.rival} place={row.place}/>
         "shares" => if row.rival.entrant() is :blend(blend) {
           <div class="shares"><Recipe blend={blend}/></div>
         }
@@ -89,16 +87,20 @@ pub view Leaderboard() {
     <p class="empty">"Nothing is saved yet. Name your blend under the sliders to keep it here."</p>
   }
   <p class="note">
+    "Gain is how much smaller an error is than the plain average's. "
     "A day counts if it has a reading and, at every lead, a forecast from some model and an earlier "
     "reading to repeat. No blend can skip one. These scores are in hindsight, so a blend that's tuned "
     "to this year would probably do a little worse in the next."
   </p>
 }
 
-view Name(rival: Rival) {
+view Name(rival: Rival, place: Int) {
   <div class="entrant" class.current={is_on_sliders(rival)}>
-    <strong class="name">{rival.label()}</strong>
-    <small>{remark(rival)}</small>
+    <span class="place" class.first={place == 1}>"{place}"</span>
+    <div>
+      <strong class="name">{rival.label()}</strong>
+      <small>{remark(rival)}</small>
+    </div>
   </div>
 }
 

@@ -12,13 +12,21 @@ pub view Masthead() {
       reading = record.reading else continue
 
       // A stripe is wide enough to run on under the next days, which hides the lost readings.
-      <rect x={day} width="4" height="1" fill="hsl({hue(reading.high)} 72% {lightness(reading.high)}%)"/>
+      <rect
+        x={day}
+        width="4"
+        height="1"
+        fill="hsl({hue(reading.high)} 72% {lightness(reading.high)}%)"
+      />
     }
   </svg>
   <header class="masthead">
     <h1>"Blending Weather Forecasts"</h1>
     <p>"Five models, one made-up year. Can your mix beat them all?"</p>
-    <button class="ghost small" on.click={Files.download(File([as_csv(dataset.year)], "forecasts.csv"))}>
+    <button
+      class="ghost small"
+      on.click={Files.download(File([as_csv(dataset.year)], "forecasts.csv"))}
+    >
       <Icon name={icons.download}/>"Download the data"
     </button>
   </header>
@@ -27,6 +35,8 @@ pub view Masthead() {
 // Days are blue below this and red above it, and darker the further they are from it.
 const mild = 145
 
-fn hue(high: Temperature) -> Int { if high < mild { 212 } else { 10 } }
+fn hue(high: Temperature) -> Int {
+  if high < mild { 212 } else { 10 }
+}
 
 fn lightness(high: Temperature) -> Int { max(25, 92 - (Int(high) - mild).abs() * 2 / 5) }

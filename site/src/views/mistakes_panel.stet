@@ -65,8 +65,8 @@ fn verdict(pair: Pair, arrows: Arrows) -> Text {
   alone = "When both ran, {first}'s error was {arrows.first.to_fixed(2)}° and {second}'s was {arrows.second().to_fixed(2)}°."
   share = (arrows.best_share() * 100.0).round().to_int_clamped()
   match share {
-    0 => "{alone} No mix beats {first} alone, since {second} mostly repeats its mistakes."
-    100 => "{alone} No mix beats {second} alone, since {first} mostly repeats its mistakes."
+    0 => "{alone} No mix beats {first} alone, since {second} errs the same way, only more."
+    100 => "{alone} No mix beats {second} alone, since {first} errs the same way, only more."
     else => "{alone} Their best mix, {100 - share}% {first} and {share}% {second}, has {arrows.error(arrows.best_share()).to_fixed(2)}°."
   }
 }

@@ -1,5 +1,7 @@
-.mixer > header { display: flex; align-items: center; gap: 0.35rem; margin-bottom: 0.7rem }
-h2 { margin-inline-end: auto }
+.mixer > header { display: flex; align-items: baseline; gap: 0.35rem; margin-bottom: 0.7rem }
+.mixer > header button { align-self: center }
+h2 { white-space: nowrap }
+.readout { margin-inline-end: auto; color: var(--blend); font-variant-numeric: tabular-nums }
 
 .ranges, .channel { display: grid; grid-template-columns: 1fr 1fr; gap: 0.15rem 1.1rem }
 .ranges { padding-bottom: 0.75rem; font-size: 0.85rem }
@@ -58,3 +60,12 @@ h2 { margin-inline-end: auto }
 .slider input:focus-visible { outline: 2px solid var(--ring); border-radius: 4px }
 
 .note { padding-block: 0.6rem 0.7rem; border-top: 1px solid var(--border) }
+
+/* The sliders stay beside a long panel, and on a phone the error stays above the sliders. */
+@media (width >= 64rem) and (height >= 43rem) {
+  .mixer { position: sticky; top: 0.75rem }
+}
+@media (width < 64rem) {
+  .mixer > header { position: sticky; top: 0; z-index: 1; margin-block: -0.5rem 0.2rem; padding-block: 0.5rem; background: var(--card) }
+  .slider input { height: 2.1rem }
+}

@@ -14,6 +14,7 @@ pub view Mixer() {
   <section class="mixer panel" aria-labelledby="mixer-title">
     <header>
       <h2 id="mixer-title">"Your blend"</h2>
+      <strong class="readout">{error_text(workbench.score)}</strong>
       <button class="ghost small" disabled={not workbench.can_undo} on.click={workbench.go_back()}>
         <Icon name={icons.undo_2}/>"Undo"
       </button>
@@ -29,8 +30,8 @@ pub view Mixer() {
     </div>
     for model in Model.all { <Channel model={model}/> }
     <p class="note">
-      "A model's bias is its mean error over the last {window_days} days, from only the readings "
-      "that had arrived when the forecast was issued."
+      "Bias is a model's mean miss over the last {window_days} days, as known when the forecast was "
+      "issued. When a model is missing, its share passes to the others in proportion."
     </p>
     <SaveForm blend={workbench.blend} on.saved={celebrate()}/>
   </section>
@@ -41,12 +42,19 @@ fn celebrate() {
   toasts.show("Saved to the leaderboard.", kind: :success)
 }
 
+// The model's error by itself, and what its switch makes of that.
+fn alone_text(model: Model) -> Text {
+  plain = error_text(dataset.model_scores[Int(model)])
+  if not workbench.blend.corrects(model) { return plain }
+  "{plain} → {error_text(dataset.corrected_scores[Int(model)])}"
+}
+
 view Channel(model: Model) {
   <div class="channel model-{model.name}">
     <div class="about">
       <div>
         <ModelName model={model}/>
-        <span class="alone">" {error_text(dataset.model_scores[Int(model)])} alone"</span>
+        <span class="alone">" {alone_text(model)} alone"</span>
         <small>{model.character}</small>
       </div>
       <label class="correction">

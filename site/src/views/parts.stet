@@ -1,8 +1,10 @@
 // Small pieces that several panels use.
 import ../focus
 import ../rules/blend { Blend }
+import ../rules/contest { Score }
 import ../rules/models { Model, Range }
 import ../rules/shares { Shares }
+import ./words { gain_text }
 
 // A model's name, with its color.
 pub view ModelName(model: Model) {
@@ -57,4 +59,15 @@ pub view Recipe(blend: Blend) {
     <ShareBar shares={blend.distant}/>
     if not @corrected.is_empty() { <small>"Bias removed: {@corrected.join(", ")}"</small> }
   </div>
+}
+
+pub view GainBadge(score: Score, average: Score, ...span) {
+  <span
+    class="badge"
+    class.success={score.squares < average.squares}
+    class.warning={score.squares > average.squares}
+    ...
+  >
+    {gain_text(score, average)}
+  </span>
 }

@@ -2,7 +2,7 @@
 .season { padding: 0.7rem 0.9rem; border: 1px solid var(--border); border-radius: 10px }
 .season header { display: flex; flex-wrap: wrap; align-items: center; gap: 0.3rem 0.6rem; margin-bottom: 0.5rem }
 .season .note { margin: 0 }
-.badge { margin-inline-start: auto }
+.end { margin-inline-start: auto }
 
 .emblem {
   display: grid;

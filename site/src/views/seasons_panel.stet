@@ -7,8 +7,7 @@ import ../rules/lineup { Placing, Rival, placings }
 import ../rules/models { Model, Range }
 import ../workbench
 import ./bars { Bar, Bars }
-import ./parts { RangeFilter }
-import ./words { gain_text }
+import ./parts { GainBadge, RangeFilter }
 
 var range: Range? = none
 
@@ -52,13 +51,7 @@ view Card(season: Season, ranked: [Placing], longest: F64) {
       </div>
       if ranked.first_where(placing => placing.rival is :draft(_)) is some(own)
           and ranked.first_where(placing => placing.rival is :average) is some(average) {
-        <span
-          class="badge"
-          class.success={own.score.squares < average.score.squares}
-          class.warning={own.score.squares > average.score.squares}
-        >
-          {gain_text(own.score, average.score)}
-        </span>
+        <GainBadge score={own.score} average={average.score} class="end"/>
       }
     </header>
     <Bars

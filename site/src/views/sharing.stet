@@ -8,9 +8,9 @@ import ../dataset
 import ../focus
 import ../rules/shelf { Saved }
 import ../workbench
-import ./parts { Recipe }
+import ./parts { GainBadge, Recipe }
 import ./save_form { SaveForm }
-import ./words { error_text, gain_text }
+import ./words { error_text }
 
 // A link has a blend's settings and not its score, so nobody can claim a better one.
 pub action copy_link(saved: Saved) {
@@ -34,7 +34,7 @@ fn dismiss() { router.replace("?") }
 
 pub view Arrival() {
   if router.query("blend") is some(text) {
-    <dialog.Dialog aria-label="A shared blend" class="arrival" on.close={dismiss()}>
+    <dialog.Dialog aria-label="A shared blend" on.close={dismiss()}>
       if json.try_decode<Saved>(text) is some(saved) {
         <Offer saved={saved} key={text}/>
       } else {
@@ -50,7 +50,9 @@ view Offer(saved: Saved) {
   live score = dataset.contest.score(:blend(saved.blend))
 
   <h2>"You've been sent a blend"</h2>
-  <p id="offer">"Its error is {error_text(@score)}. {gain_text(@score, dataset.average_score)}."</p>
+  <p id="offer">
+    "Its error is {error_text(@score)}. "<GainBadge score={@score} average={dataset.average_score}/>
+  </p>
   <Recipe blend={saved.blend}/>
   <SaveForm
     blend={saved.blend}

@@ -18,7 +18,7 @@ fn save_offer(tab: BrowserTab) { tab.click(css("dialog button", text: "Save")) }
 
 test "a classmate's link adds the blend to the leaderboard, and leaves the sliders alone" {
   tab = open_tab(link_to_odd_couple())
-  expect tab.has_text(css("#offer"), "Its error is 1.45°. 1.4% better than the average.")
+  expect tab.has_text(css("#offer"), "Its error is 1.45°. 1.4% better than the average")
   save_offer(tab)
   expect standings(tab)[0] == "1 Tom & Zoë's #1 1.451° +1.4%" and shown_error(tab) == "1.71°"
   tab.reload()

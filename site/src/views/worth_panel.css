@@ -17,4 +17,4 @@
 .better span { padding: 0.15rem 0.4rem }
 
 .advice { margin-block: 0.8rem 0.5rem }
-button { min-width: 5rem }
+button { min-width: 5.4em; padding-inline: 0.3rem; font-size: 0.92em }

@@ -110,7 +110,12 @@ view Advice(worths: [Worth]) {
   ]
   live table = data_table.table(@rows, row => row.model.name, @columns)
 
-  <data_table.Table table={@table} label="What each model is worth" cards={false} class="advice">
+  <data_table.Table
+    table={@table}
+    label="What each model is worth"
+    cards={false}
+    class="advice tight"
+  >
     view cell(row, field) {
       match field {
         "model" => <ModelName model={row.model}/>
