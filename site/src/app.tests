@@ -82,3 +82,20 @@ test "every panel fits a phone" {
     expect not tab.overflows_horizontally(css("html"))
   }
 }
+
+test "the sliders work when the storage is full" {
+  tab = open_tab("/")
+  tab.set_storage_full(true)
+  add_elder(tab)
+  expect shown_error(tab) == "1.45°"
+}
+
+test "random use never breaks the page, and the shares always add up" {
+  set_time_limit(3m)
+  tab = open_tab("/")
+  tab.click(role(:tab, each(Topic.all).label))
+  tab.run_random_steps(30)
+  for column in [".share-near", ".share-distant"] {
+    expect tab.texts(css(column)).sum(text => text.replace("%", "").to_int() else 0) == 100
+  }
+}

@@ -8,7 +8,7 @@ import ./rules/shares { Percent, Shares }
 
 // Each tab has its own draft, so that two blends can be compared side by side. It starts as the
 // best model alone, since the first lesson is that this can be beaten.
-live draft = storage.slot("draft", Blend.alone(:atlas), area: :session)
+live draft = storage.slot("draft", Blend.alone(:atlas), area: :session, shows_notice: false)
 
 pub live blend = @draft.value
 pub live score = dataset.contest.score(:blend(@blend))

@@ -10,6 +10,13 @@ pub data Briefing { lead: Lead, panel: Panel, latest_high: Temperature }
 
 // This is none if no model ran, or if no reading had arrived yet.
 pub fn briefing_for(year: Year, day: Size, lead: Lead) -> Briefing? {
+  // A model only counts as missing if it really gave no forecast.
+  claim if result is some(briefing) {
+    briefing.lead == lead and every model: Model {
+      briefing.panel.call(model)?.forecast == year.forecast(day, lead, model)
+    }
+  }
+
   issued = day - lead
   calls = calls_for(year, day, lead)
   if calls.all(call => call is none) { return none }
