@@ -30,12 +30,13 @@ panic.
 **A bias correction uses only observations that were available when the forecast was issued.**
 It's proved that changing the readings that hadn't arrived by then, or the forecasts that hadn't
 been issued, changes nothing that a blend or "tomorrow = today" is given to work from. That the
-correction is the mean miss over the last 28 days is only tested.
+correction is the mean miss over the last 28 days, and is subtracted from just the chosen models,
+is only tested.
 
 **When a model is missing, its weight passes proportionally to the others.** That's proved, and so
-is that the blend is the weighted mean to the nearest 0.1°, and never outside the values that went
-into it. It's also proved that a slider leaves shares that add up to 100, with each of the others
-less than a point from its exact proportion.
+is that the blend is the weighted mean to the nearest 0.1°, and never outside the range of the
+models that ran, after their corrections. It's also proved that a slider leaves shares that add up
+to 100, with each of the others less than a point from its exact proportion.
 
 **Blends are always ranked on exactly the same days.** The days are chosen from the year alone. It's
 proved that a day is scored at all six leads or at none, that everyone in a ranking is scored on

@@ -17,6 +17,8 @@ test "giving the worst model a share lowers the error" {
   tab = open_tab("/")
   add_elder(tab)
   expect near_shares(tab) == "80% 0% 0% 0% 20%" and distant_shares(tab) == "75% 0% 0% 0% 25%"
+  expect tab.attribute(css(".ranges > :last-child .share-bar"), "aria-label")
+    == "Atlas 75%, Elder 25%"
   expect shown_error(tab) == "1.45°"
   expect tab.texts(css(".headline dd")) == ["1.15°", "1.70°"]
 }
@@ -98,4 +100,19 @@ test "random use never breaks the page, and the shares always add up" {
   for column in [".share-near", ".share-distant"] {
     expect tab.texts(css(column)).sum(text => text.replace("%", "").to_int() else 0) == 100
   }
+}
+
+test "a slider can be dragged to its end and back with the mouse, and nudged with the keys" {
+  tab = open_tab("/")
+  add_elder(tab)
+  width = tab.bounding_box("Cirrus, near").width
+  tab.point_at("Cirrus, near", 8.0, 12.0)
+  tab.pointer_down()
+  tab.point_at("Cirrus, near", width, 12.0)
+  expect near_shares(tab) == "0% 0% 100% 0% 0%"
+  tab.point_at("Cirrus, near", 0.0, 12.0)
+  tab.pointer_up()
+  expect near_shares(tab) == "80% 0% 0% 0% 20%"
+  tab.press_in("Cirrus, near", "right")
+  expect near_shares(tab) == "79% 0% 1% 0% 20%"
 }

@@ -120,3 +120,13 @@ test "the page doesn't say that a blend was saved when the storage is full" {
   tab.click("Leaderboard")
   expect standings(tab)[1] == "2 No room 1.705° −15.8%"
 }
+
+test "a row shows its blend's shares and corrections" {
+  tab = open_with_one_saved()
+  tab.click("Remove bias from Boreal")
+  row = ".leaderboard tr:has(.current)"
+  bars =
+    [1, 2].map(n => tab.attribute(css("{row} .share-bar:nth-child({n})"), "aria-label") else "")
+  expect bars == ["Atlas 80%, Elder 20%", "Atlas 75%, Elder 25%"]
+  expect tab.texts(css(".recipe small")) == ["Bias removed: Boreal"]
+}

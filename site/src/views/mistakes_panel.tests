@@ -38,3 +38,15 @@ test "a pair that's alike has none" {
   expect tab.has_text(css("#opposed"), "16% of the 1,020 forecasts")
   expect tab.count(css(".triangle .tone-blend")) == 0
 }
+
+test "the arrows start at one point, and the best mix's ends between the others' tips" {
+  tab = open_mistakes()
+
+  // In degrees, Atlas's tip is at (2.04, 0) and Elder's at (-0.35, 3.64).
+  for (tone, tip) in [
+    ("model-atlas", "76.40 90.32"), ("model-elder", "23.60 9.68"), ("tone-blend", "62.86 69.64"),
+  ] {
+    path = tab.attribute(css(".triangle svg.{tone} path"), "d") else ""
+    expect path.starts_with("M31.28 90.32h0L{tip}M")
+  }
+}

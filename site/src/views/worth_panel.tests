@@ -43,3 +43,11 @@ test "a slider that's pushed to 100 keeps its curve, and brings its range into v
   tab.click("Give Elder 20%")
   expect near_shares(tab) == "80% 0% 0% 0% 20%"
 }
+
+test "the shading for a better error reaches up to the blend's own" {
+  tab = open_tab("/")
+
+  // The blend's 2.0316° is 21.3% of the way from 1.5° to 4°.
+  filled = tab.bounding_box(css(".better")).height / tab.bounding_box(css(".curves")).height
+  expect filled.is_near(0.213, 0.005)
+}
