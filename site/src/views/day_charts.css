@@ -18,7 +18,13 @@
 
 .picker { position: absolute; inset: 0; cursor: pointer; touch-action: pan-y }
 
-.legend { display: flex; flex-wrap: wrap; justify-content: center; gap: 0 0.9rem; font-size: 0.75rem }
+.legend {
+  display: flex;
+  flex-wrap: wrap;
+  justify-content: center;
+  gap: 0 0.9rem;
+  font-size: 0.75rem;
+}
 .key { display: inline-flex; align-items: center; gap: 0.4em; font-weight: 600 }
 .key::before { content: ""; width: 1rem; height: 0.8rem }
 .reading::before { width: 7px; height: 7px; border-radius: 50%; background: var(--foreground) }

@@ -16,7 +16,13 @@ select { width: auto }
 .place.first { background: #f5c542; color: #3d2c00 }
 
 .entrant { display: flex; align-items: center; gap: 0.6rem; overflow-wrap: anywhere }
-small { display: block; font-size: 0.75rem; font-weight: 400; color: var(--muted-foreground); white-space: normal }
+small {
+  display: block;
+  font-size: 0.75rem;
+  font-weight: 400;
+  color: var(--muted-foreground);
+  white-space: normal;
+}
 .shares { width: clamp(6.5rem, 11vw, 11.5rem) }
 .actions { display: flex; justify-content: end; gap: 0.15rem }
 .empty { margin-bottom: 0.8rem; padding: 1.2rem }

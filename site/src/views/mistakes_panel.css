@@ -4,9 +4,23 @@
   gap: 1.5rem;
   margin-top: 1.1rem;
 }
-figure { display: grid; grid-row: span 3; grid-template-rows: subgrid; gap: 0.4rem; max-width: 24rem; margin: 0 }
+figure {
+  display: grid;
+  grid-row: span 3;
+  grid-template-rows: subgrid;
+  gap: 0.4rem;
+  max-width: 24rem;
+  margin: 0;
+}
 
-.matrix { display: grid; grid-template-columns: auto repeat(4, minmax(0, 1fr)); gap: 3px; align-content: center; align-items: center; font-size: 0.8rem }
+.matrix {
+  display: grid;
+  grid-template-columns: auto repeat(4, minmax(0, 1fr));
+  gap: 3px;
+  align-content: center;
+  align-items: center;
+  font-size: 0.8rem;
+}
 .column-name { font-size: 0.72rem; text-align: center; color: var(--muted-foreground) }
 .cell {
   --hue: var(--warm);
@@ -41,4 +55,9 @@ figure { display: grid; grid-row: span 3; grid-template-rows: subgrid; gap: 0.4r
 .below { translate: -50% 70% }
 .beside { translate: 0.5rem -90%; font-weight: 600; color: var(--blend) }
 
-.verdict { margin-top: 0.7rem; padding: 0.55rem 0.9rem; border-radius: var(--radius); background: var(--selected) }
+.verdict {
+  margin-top: 0.7rem;
+  padding: 0.55rem 0.9rem;
+  border-radius: var(--radius);
+  background: var(--selected);
+}

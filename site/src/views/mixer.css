@@ -23,7 +23,12 @@ h2 { white-space: nowrap }
 .correction input:checked { background-color: var(--tone) }
 
 .slider { display: grid; grid-template-columns: 1fr 2.5rem; align-items: center }
-.slider span { text-align: end; font-size: 0.85rem; font-weight: 600; font-variant-numeric: tabular-nums }
+.slider span {
+  text-align: end;
+  font-size: 0.85rem;
+  font-weight: 600;
+  font-variant-numeric: tabular-nums;
+}
 
 .slider input {
   appearance: none;
@@ -66,6 +71,13 @@ h2 { white-space: nowrap }
   .mixer { position: sticky; top: 0.75rem }
 }
 @media (width < 64rem) {
-  .mixer > header { position: sticky; top: 0; z-index: 1; margin-block: -0.5rem 0.2rem; padding-block: 0.5rem; background: var(--card) }
+  .mixer > header {
+    position: sticky;
+    top: 0;
+    z-index: 1;
+    margin-block: -0.5rem 0.2rem;
+    padding-block: 0.5rem;
+    background: var(--card);
+  }
   .slider input { height: 2.1rem }
 }

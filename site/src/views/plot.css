@@ -11,7 +11,14 @@
 .y-tick > span { position: absolute; right: 100%; translate: -0.45rem -55% }
 .x-tick { position: absolute; top: 100%; translate: -50% 0.45rem; white-space: nowrap }
 
-svg { position: absolute; inset: 0; width: 100%; height: 100%; overflow: visible; pointer-events: none }
+svg {
+  position: absolute;
+  inset: 0;
+  width: 100%;
+  height: 100%;
+  overflow: visible;
+  pointer-events: none;
+}
 path {
   fill: none;
   stroke: var(--tone);

@@ -1,4 +1,9 @@
-.scoreboard { display: grid; grid-template-columns: auto 1fr; gap: 0.8rem 2.2rem; align-items: center }
+.scoreboard {
+  display: grid;
+  grid-template-columns: auto 1fr;
+  gap: 0.8rem 2.2rem;
+  align-items: center;
+}
 
 h2 { font: 500 0.85rem var(--font-sans); color: var(--muted-foreground) }
 output {

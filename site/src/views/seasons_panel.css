@@ -1,6 +1,12 @@
 .seasons { display: grid; grid-template-columns: 1fr 1fr; gap: 0.8rem; margin-block: 0.9rem 0.6rem }
 .season { padding: 0.7rem 0.9rem; border: 1px solid var(--border); border-radius: 10px }
-.season header { display: flex; flex-wrap: wrap; align-items: center; gap: 0.3rem 0.6rem; margin-bottom: 0.5rem }
+.season header {
+  display: flex;
+  flex-wrap: wrap;
+  align-items: center;
+  gap: 0.3rem 0.6rem;
+  margin-bottom: 0.5rem;
+}
 .season .note { margin: 0 }
 .end { margin-inline-start: auto }
 
