@@ -33,7 +33,7 @@ pub view WorthPanel() {
   <Curves worths={@worths}/>
   <p class="note">
     "Each curve is your {focus.range.name} error as that model's slider goes from 0 to 100%. "
-    "The dots are where the sliders are now."
+    "The dots are where the sliders are now, and anything below the dashed line would be better."
   </p>
   <Advice worths={@worths}/>
 }
@@ -66,7 +66,8 @@ view Curves(worths: [Worth]) {
 
   <Plot frame={@frame} label="The blend's error against each model's share" class="curves">
     <div class="better" style.height="{@frame.y.percent(@error_now)}%">
-      <span>"Better than your blend"</span>
+      // A band that's too thin for its label goes without one.
+      if @frame.y.percent(@error_now) > 7.5 { <span>"Better than your blend"</span> }
     </div>
     for i, worth in worths key worth.model {
       <div class="curve model-{worth.model.name}">
