@@ -1,35 +1,41 @@
-// Checks the whole scoring against a slow, plain version that shares no code with it, on years that
-// are full of gaps and late readings.
-import random
+// A slow, plain version of the scoring. It reads a year's raw numbers and a blend's raw settings,
+// and calls none of the code that it checks.
+import time
 import ./blend { Blend }
-import ./contest { Contest }
-import ./models { Model }
-import ./shares { Percent, Shares }
-import ./year { Day, Reading, Temperature, Year }
+import ./calendar { Season }
+import ./models { Range }
+import ./year { Year }
 
-fn ragged_year(seed: u32) -> Year {
-  var rng = random.new(seed), days = List<Day>()
-  for _ in 0..45 {
-    var forecasts: [[Temperature?; 5]; 6] = [[none; 5]; 6]
-    for lead in 0..6 {
-      for model in 0..5 {
-        if rng.chance(0.6) { forecasts[lead][model] = rng.below(400) - 150 }
-      }
-    }
-
-    reading = Reading { high: rng.below(400) - 200, days_late: max(0, rng.below(12) - 6) }
-    days.push(Day { reading: if rng.chance(0.9) { reading } else { none }, forecasts })
-  }
-
-  Year { days }
+// What was known about one day at one lead, and what happened. Models go by their position.
+pub data Row {
+  day: Int,
+  lead: Int,
+  season: Season,
+  high: Int?,
+  latest: Int?,
+  forecasts: List<Int?>,
+  biases: List<Int>,
 }
 
 fn rounded(total: Int, count: Int) -> Int {
   (F64(total) / F64(count) + 0.5).floor().to_int_clamped()
 }
 
+// The made-up year has the same months as 2027.
+pub fn date_of(day: Int) -> time.Date {
+  new_year = time.Date.parse("2027-01-01") else panic("that's a date")
+  new_year.plus_days(day) else panic("day {day} is too far off")
+}
+
+table season_in(month: Int) -> Season {
+  3..=5  => :spring
+  6..=8  => :summer
+  9..=11 => :autumn
+  else   => :winter
+}
+
 // Each day whose reading had arrived, with its high.
-fn arrivals(year: Year, today: Int) -> List<(Int, Int)> {
+pub fn arrivals(year: Year, today: Int) -> List<(Int, Int)> {
   var arrived = List<(Int, Int)>()
   for at, day in year.days {
     if day.reading is some(reading) and at + reading.days_late <= today {
@@ -40,24 +46,62 @@ fn arrivals(year: Year, today: Int) -> List<(Int, Int)> {
   arrived
 }
 
-fn plain_bias(year: Year, model: Int, lead: Int, today: Int) -> Int {
-  recent = arrivals(year, today).filter(((at, _)) => today - at < 28)
+fn plain_bias(year: Year, recent: [(Int, Int)], model: Int, lead: Int) -> Int {
   errors = recent.filter_map(
     ((at, high)) => year.days[at].forecasts[lead - 1][model].map(it => Int(it) - high)
   )
   if errors.size >= 5 { rounded(errors.sum(), errors.size) } else { 0 }
 }
 
-fn plain_forecast(year: Year, blend: Blend, day: Int, lead: Int) -> Int? {
-  percents = if lead < 4 { blend.near.percents } else { blend.distant.percents }
-  var ran = List<(Int, Int)>()
-  for model, given in year.days[day].forecasts[lead - 1] {
-    forecast = given else continue
-    bias = if blend.removes_bias[model] { plain_bias(year, model, lead, day - lead) } else { 0 }
-    ran.push((percents[model], Int(forecast) - bias))
+pub fn row_for(year: Year, day: Int, lead: Int) -> Row {
+  arrived = arrivals(year, day - lead)
+  recent = arrived.filter(((at, _)) => day - lead - at < 28)
+  Row {
+    day,
+    lead,
+    season: season_in(date_of(day).month),
+    high: year.days[day].reading.map(reading => Int(reading.high)),
+    latest: arrived.last().map(it => it.1),
+    forecasts: year.days[day].forecasts[lead - 1].map(given => given.map(it => Int(it))),
+    biases: List.filled_by(5, model => plain_bias(year, recent, model, lead)),
+  }
+}
+
+// The rows of the days that are scored.
+pub fn scored_rows(year: Year) -> List<Row> {
+  var scored = List<Row>()
+  for day in 0..year.days.size {
+    rows = [1, 2, 3, 4, 5, 6].map(lead => row_for(year, day, lead))
+    if rows.any(row => row.high is none or row.latest is none) { continue }
+    if rows.all(row => row.forecasts.any(it => it is not none)) { scored.append(rows) }
   }
 
-  if ran.is_empty() { return none }
+  scored
+}
+
+pub fn within(rows: [Row], season: Season? = none, range: Range? = none) -> List<Row> {
+  rows.filter(row => {
+    (season is none or season == row.season)
+      and (range is none or (range == Range.near) == (row.lead < 4))
+  })
+}
+
+pub fn days_in(rows: [Row]) -> Int { Set.of(rows.map(row => row.day)).size }
+
+pub fn Row.value(self, blend: Blend, model: Int) -> Int? {
+  (try @forecasts[model]) - if blend.removes_bias[model] { @biases[model] } else { 0 }
+}
+
+pub fn Row.percents(self, blend: Blend) -> List<Int> {
+  if @lead < 4 { blend.near.percents } else { blend.distant.percents }
+}
+
+pub fn Row.blended(self, blend: Blend) -> Int {
+  var ran = List<(Int, Int)>()
+  for model, percent in @percents(blend) {
+    if @value(blend, model) is some(value) { ran.push((percent, value)) }
+  }
+
   kept = ran.sum(it => it.0)
   if kept == 0 {
     rounded(ran.sum(it => it.1), ran.size)
@@ -66,34 +110,12 @@ fn plain_forecast(year: Year, blend: Blend, day: Int, lead: Int) -> Int? {
   }
 }
 
-fn shares_after(moves: [(Model, Percent)]) -> Shares {
-  var shares = Shares.only(:cirrus)
-  for (model, share) in moves { shares = shares.moved(model, share) }
-  shares
+pub fn Row.miss(self, forecast: Int?) -> Int {
+  (forecast else panic("there's no forecast")) - (@high else panic("there's no reading"))
 }
 
-test "scores match a plain version" (
-  seed: u32,
-  near: List<(Model, Percent)>,
-  distant: List<(Model, Percent)>,
-  removes_bias: [Bool; 5],
-) {
-  year = ragged_year(seed)
-  blend = Blend { near: shares_after(near), distant: shares_after(distant), removes_bias }
-  var count = 0, blend_squares = 0, persistence_squares = 0
-  for day in 0..year.days.size {
-    high: Int = year.days[day].reading?.high else continue
-    leads = [1, 2, 3, 4, 5, 6]
-    mixed = leads.filter_map(lead => plain_forecast(year, blend, day, lead))
-    repeated = leads.filter_map(lead => arrivals(year, Int(day) - lead).last().map(it => it.1))
-    if mixed.size < 6 or repeated.size < 6 { continue }
-    count += 6
-    blend_squares += mixed.sum(forecast => (forecast - high).pow(2))
-    persistence_squares += repeated.sum(forecast => (forecast - high).pow(2))
-  }
-
-  contest = Contest(year)
-  (scored, persistence) = (contest.score(:blend(blend)), contest.score(:persistence))
-  expect count > 0 and scored.count == count and persistence.count == count
-  expect scored.squares == blend_squares and persistence.squares == persistence_squares
+pub fn blend_squares(rows: [Row], blend: Blend) -> Int {
+  rows.sum(row => row.miss(row.blended(blend)).pow(2))
 }
+
+pub fn persistence_squares(rows: [Row]) -> Int { rows.sum(row => row.miss(row.latest).pow(2)) }
