@@ -1,7 +1,7 @@
 // Steps that the page tests share.
 //
-// The figures that those tests expect weren't copied from the page. They were worked out from the
-// year's raw numbers by a separate program, in exact fractions.
+// The figures that those tests expect weren't copied from the page. figures.tests works them out
+// from the year's raw numbers.
 import test_tabs { BrowserTab, css }
 
 pub fn near_shares(tab: BrowserTab) -> Text { tab.texts(css(".share-near")).join(" ") }

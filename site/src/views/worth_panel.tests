@@ -20,7 +20,7 @@ test "a curve runs from the error without its model to the error of that model a
   tab = open_tab("/")
   tab.type("Elder, distant", "25")
 
-  // The axis runs from 1.5° at the bottom to 4°. The errors are 2.0316°, 1.7015° and 3.6430°.
+  // The axis runs from 1.5° at the bottom to 4°. The errors are 2.0316°, 1.7015° and 3.6431°.
   curve = tab.attribute(css(".curve.model-elder svg:not(.now) path"), "d") else ""
   expect curve.starts_with("M0.00 78.73") and curve.contains("L100.00 14.2")
   expect tab.attribute(css(".model-elder .now path"), "d") == "M25.00 91.94h0"
