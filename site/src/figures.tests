@@ -2,7 +2,7 @@
 // changes, these tests fail with the new figures, which then go into the page tests too.
 import ./plain_page {
   advice, alone, average, blend_of, by_range, by_season, correlations, day_figures, degrees, error,
-  gain, leaderboard, mean, misses, persistence_error, real_rows, with_sign, workings,
+  gain, leaderboard, mean, misses, persistence_error, real_rows, tuned, with_sign, workings,
 }
 import ./rules/blend { Blend }
 import ./rules/calendar { Season }
@@ -46,6 +46,9 @@ test "the figures of the leaderboard" {
     "4 Cirrus 2.172° −47.5%",
     "5 Tomorrow = today 3.932° −167.1%",
   ]
+  uncorrected = Blend { ..tuned, removes_bias: [false; 5] }
+  expect leaderboard(rows, [("Tuned", tuned), ("Uncorrected", uncorrected)])[..2]
+    == ["1 Tuned 1.281° +13.0%", "2 Uncorrected 1.430° +2.9%"]
   expect leaderboard(within(rows, season: :winter, range: :near), [("Odd", odd_couple)])
     == ["1 Plain average 1.242° 0.0%", "2 Odd 1.416° −14.0%", "3 Tomorrow = today 3.877° −212.2%"]
 }

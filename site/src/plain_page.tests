@@ -22,6 +22,9 @@ pub fn alone(model: Model, corrected: [Model] = []) -> Blend {
 
 pub const average = blend_of([20; 5], [20; 5])
 
+// About the best blend there is. It owes most of its lead to its correction.
+pub const tuned = blend_of([20, 0, 42, 28, 10], [40, 0, 3, 37, 20], corrected: [:dynamo])
+
 fn root_mean(squares: Int, count: Int) -> F64 { (F64(squares) / F64(count)).sqrt() / 10.0 }
 
 pub fn error(rows: [Row], blend: Blend) -> F64 { root_mean(blend_squares(rows, blend), rows.size) }
