@@ -1,5 +1,6 @@
 // What the page should say about a blend, by the plain version of the scoring. From the page's own
-// code it takes only the year's raw numbers, the models' names, and what a slider does to the shares.
+// code it takes only the year's raw numbers, the models' names, and what a slider does to the
+// shares.
 import ./rules/blend { Blend }
 import ./rules/calendar { Season }
 import ./rules/models { Model, Range }
@@ -51,8 +52,10 @@ pub fn by_season(rows: [Row], blend: Blend) -> List<Text> {
 
 // The leaderboard's rows, each as its place, name, error and gain.
 pub fn leaderboard(rows: [Row], blends: [(Text, Blend)]) -> List<Text> {
-  benchmarks: List<(Text, Int)> =
-    [("Plain average", blend_squares(rows, average)), ("Tomorrow = today", persistence_squares(rows))]
+  benchmarks: List<(Text, Int)> = [
+    ("Plain average", blend_squares(rows, average)),
+    ("Tomorrow = today", persistence_squares(rows)),
+  ]
   entered = benchmarks + blends.map(((name, blend)) => (name, blend_squares(rows, blend)))
   entered.sorted_by(it => it.1).map(((name, squares)) => {
     own = root_mean(squares, rows.size)

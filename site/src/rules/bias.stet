@@ -1,6 +1,7 @@
 // A model's recent bias, as a forecaster could have measured it at the time.
 import ./models { Lead, Model }
 import ./rounding { nearest }
+import ./rulebook { arrived, known_miss, said }
 import ./year { Difference, Year }
 
 // The bias is measured over this many days, which end with the day of issue.
@@ -12,6 +13,10 @@ pub const fewest_errors = 5
 // The model's errors at this lead that were known on the evening of `issued`. A forecast that was
 // too warm has a positive error.
 pub fn known_errors(year: Year, model: Model, lead: Lead, issued: Int) -> List<Difference> {
+  spec window = range_list(issued - 27, issued + 1)
+  claim result.size == window.count(day => known_miss(year, day, lead, model, issued) is not none)
+  claim result.sum() == window.sum(day => known_miss(year, day, lead, model, issued) else 0)
+
   var errors = List<Difference>()
   for day in issued - window_days + 1..=issued {
     forecast = year.forecast(day, lead, model) else continue
@@ -23,6 +28,8 @@ pub fn known_errors(year: Year, model: Model, lead: Lead, issued: Int) -> List<D
 }
 
 pub fn recent_bias(year: Year, model: Model, lead: Lead, issued: Int) -> Difference {
+  claim result == rulebook.bias(year, model, lead, issued)
+
   errors = known_errors(year, model, lead, issued)
   if errors.size < fewest_errors { 0 } else { nearest(errors.sum(), errors.size) }
 }
@@ -33,18 +40,9 @@ pub spec fn look_alike(a: Year, b: Year, today: Int) -> Bool {
   every day: Int {
     arrived(a, day, today) == arrived(b, day, today) and every lead: Lead {
       every model: Model {
-        if day - lead <= today { a.forecast(day, lead, model) == b.forecast(day, lead, model) }
+        if day - lead <= today { said(a, day, lead, model) == said(b, day, lead, model) }
       }
     }
-  }
-}
-
-// This is written apart from `Year.known_high`, so that a slip there can't hide from the proof.
-spec fn arrived(year: Year, day: Int, today: Int) -> Int? {
-  if 0 <= day < year.days.size and year.days[day].reading is some(reading) {
-    if reading.days_late <= today - day { reading.high } else { none }
-  } else {
-    none
   }
 }
 

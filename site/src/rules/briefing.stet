@@ -3,6 +3,7 @@
 import ./bias { bias_never_peeks, look_alike, recent_bias }
 import ./blend { Blend, Call, Panel }
 import ./models { Lead, Model, model_count, range_of }
+import ./rulebook { arrived, can_be_forecast, latest, said }
 import ./shares { Shares }
 import ./year { Temperature, Tenths, Year }
 
@@ -10,6 +11,9 @@ pub data Briefing { lead: Lead, panel: Panel, latest_high: Temperature }
 
 // This is none if no model ran, or if no reading had arrived yet.
 pub fn briefing_for(year: Year, day: Size, lead: Lead) -> Briefing? {
+  claim (result is not none) == can_be_forecast(year, day, lead)
+  claim if result is some(briefing) { is_briefing_for(briefing, year, day, lead) }
+
   // A model only counts as missing if it really gave no forecast.
   claim if result is some(briefing) {
     briefing.lead == lead and every model: Model {
@@ -22,6 +26,19 @@ pub fn briefing_for(year: Year, day: Size, lead: Lead) -> Briefing? {
   if calls.all(call => call is none) { return none }
 
   Briefing { lead, panel: Panel { calls }, latest_high: try latest_high(year, issued) }
+}
+
+// Whether a briefing has each model's forecast, and the biases and the reading of the day of issue.
+pub spec fn is_briefing_for(briefing: Briefing, year: Year, day: Int, lead: Lead) -> Bool {
+  briefing.lead == lead
+    and latest(year, day - lead) == briefing.latest_high
+    and every model: Model {
+      match briefing.panel.calls[Int(model)] {
+        none => said(year, day, lead, model) is none
+        some(call) => said(year, day, lead, model) == call.forecast
+          and call.bias == rulebook.bias(year, model, lead, day - lead)
+      }
+    }
 }
 
 fn calls_for(year: Year, day: Size, lead: Lead) -> [Call?; model_count] {
@@ -39,6 +56,8 @@ fn call_for(year: Year, day: Size, lead: Lead, model: Model) -> Call? {
 
 // Today's high, or if that hasn't arrived, the most recent one that has.
 fn latest_high(year: Year, today: Int) -> Temperature? {
+  claim result == latest(year, today)
+
   for day in reverse 0..=today {
     if year.known_high(day, today) is some(high) { return high }
   }
