@@ -43,6 +43,11 @@ pub fn Panel.has(self, model: Model) -> Bool { @call(model) is not none }
 
 // What `model` brings to this blend, or none if it didn't run.
 pub fn Panel.value(self, model: Model, blend: Blend) -> Tenths? {
+  claim (result is none) == (@calls[Int(model)] is none)
+  claim if @calls[Int(model)] is some(given) {
+    result == given.forecast - if blend.removes_bias[Int(model)] { given.bias } else { 0 }
+  }
+
   call = try @call(model)
   if blend.corrects(model) { call.forecast - call.bias } else { call.forecast }
 }
@@ -68,6 +73,11 @@ pub fn Panel.weights(self, shares: Shares) -> [Int; model_count] {
   // forecast instead would let a blend sit out the days that the others are scored on.
   claim every model: Model {
     if @has(model) and kept == 0 { result[Int(model)] == 1 }
+  }
+
+  // The weights are the shares themselves, so passing a share on needs no rounding.
+  claim every model: Model {
+    if @has(model) and kept > 0 { result[Int(model)] == shares.percents[Int(model)] }
   }
 
   is_stranded = Model.all.all(model => not @has(model) or shares.of(model) == 0)

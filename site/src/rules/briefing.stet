@@ -3,7 +3,7 @@
 import ./bias { bias_never_peeks, look_alike, recent_bias }
 import ./blend { Blend, Call, Panel }
 import ./models { Lead, Model, model_count, range_of }
-import ./rulebook { arrived, can_be_forecast, latest, said }
+import ./rulebook { arrived, brought, can_be_forecast, forecast_by, latest, rounded, said, weight }
 import ./shares { Shares }
 import ./year { Temperature, Tenths, Year }
 
@@ -88,5 +88,34 @@ pub fn Entrant.forecast(self, briefing: Briefing) -> Tenths {
   match self {
     :blend(blend) => briefing.panel.mix(blend, range_of(briefing.lead))
     :persistence => briefing.latest_high
+  }
+}
+
+// A blend's forecast is the weighted mean that its own shares and switches call for.
+pub proof fn forecast_is_by_the_book(
+  entrant: Entrant,
+  briefing: Briefing,
+  year: Year,
+  day: Int,
+  lead: Lead,
+) {
+  require is_briefing_for(briefing, year, day, lead)
+  claim forecast_by(year, entrant, day, lead) == entrant.forecast(briefing)
+
+  if entrant is :blend(blend) {
+    panel = briefing.panel
+    weights = panel.weights(blend.shares(range_of(lead)))
+    prove every model: Model {
+      panel.value(model, blend) == brought(year, blend, day, lead, model)
+    }
+
+    prove every model: Model { weights[Int(model)] == weight(year, blend, day, lead, model) }
+    total = Model.all.sum(model => weights[Int(model)] * (panel.value(model, blend) else 0))
+    prove weights.sum() == Model.all.sum(model => weight(year, blend, day, lead, model))
+    prove total == Model.all.sum(model => {
+      weight(year, blend, day, lead, model) * (brought(year, blend, day, lead, model) else 0)
+    })
+
+    prove panel.mix(blend, range_of(lead)) == rounded(total, weights.sum())
   }
 }

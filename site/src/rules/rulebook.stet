@@ -1,6 +1,8 @@
 // The rules, in terms of a year's raw numbers and a blend's raw settings. The code is proved to
 // give these answers. Nothing here calls that code or uses its constants, so a slip can't be in
 // both.
+import ./blend { Blend }
+import ./briefing { Entrant }
 import ./models { Lead, Model }
 import ./year { Year }
 
@@ -54,4 +56,47 @@ pub spec fn latest(year: Year, today: Int) -> Int? {
 pub spec fn can_be_forecast(year: Year, day: Int, lead: Lead) -> Bool {
   latest(year, day - lead) is not none
     and any model: Model { said(year, day, lead, model) is not none }
+}
+
+// What `model` brings to a blend. Its bias is subtracted if, and only if, its own switch is on.
+pub spec fn brought(year: Year, blend: Blend, day: Int, lead: Lead, model: Model) -> Int? {
+  forecast = try said(year, day, lead, model)
+  if blend.removes_bias[Int(model)] {
+    forecast - bias(year, model, lead, day - lead)
+  } else {
+    forecast
+  }
+}
+
+// A model's share of near days or of distant ones, or nothing if it's missing.
+pub spec fn kept_share(year: Year, blend: Blend, day: Int, lead: Lead, model: Model) -> Int {
+  if said(year, day, lead, model) is none { return 0 }
+  if lead <= 3 { blend.near.percents[Int(model)] } else { blend.distant.percents[Int(model)] }
+}
+
+// If no model that ran has a share, those that ran count equally.
+pub spec fn weight(year: Year, blend: Blend, day: Int, lead: Lead, model: Model) -> Int {
+  if every other: Model { kept_share(year, blend, day, lead, other) == 0 } {
+    if said(year, day, lead, model) is none { 0 } else { 1 }
+  } else {
+    kept_share(year, blend, day, lead, model)
+  }
+}
+
+// The weighted mean. To divide by the weights that are left passes on a missing model's share in
+// proportion.
+pub spec fn blended(year: Year, blend: Blend, day: Int, lead: Lead) -> Int? {
+  whole = Model.all.sum(model => weight(year, blend, day, lead, model))
+  total = Model.all.sum(model => {
+    weight(year, blend, day, lead, model) * (brought(year, blend, day, lead, model) else 0)
+  })
+
+  if whole > 0 { rounded(total, whole) } else { none }
+}
+
+pub spec fn forecast_by(year: Year, entrant: Entrant, day: Int, lead: Lead) -> Int? {
+  match entrant {
+    :blend(blend) => blended(year, blend, day, lead)
+    :persistence => latest(year, day - lead)
+  }
 }
