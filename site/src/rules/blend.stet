@@ -56,7 +56,7 @@ pub fn Panel.value(self, model: Model, blend: Blend) -> Tenths? {
 pub fn Panel.weights(self, shares: Shares) -> [Int; model_count] {
   spec kept = Model.all.sum(model => if @has(model) { shares.of(model) } else { 0 })
   spec freed = 100 - kept
-  claim result.sum() > 0 and result.all(weight => weight >= 0)
+  claim result.sum() > 0 and result.all(weight => 0 <= weight <= 100)
   claim every model: Model {
     if not @has(model) { result[Int(model)] == 0 }
   }
@@ -96,12 +96,18 @@ pub fn Panel.mix(self, blend: Blend, range: Range) -> Tenths {
   spec counts = @weights(blend.shares(range))
   spec weighted = Model.all.sum(model => counts[Int(model)] * (@value(model, blend) else 0))
   claim -counts.sum() < 2 * (result * counts.sum() - weighted) <= counts.sum()
+  claim never panics
+  claim -3000 <= result <= 3000
 
   weights = @weights(blend.shares(range))
   var total = 0
-  for model in Model.all {
+  for at, model in Model.all {
+    invariant -3000 * weights[..at].sum() <= total <= 3000 * weights[..at].sum()
+
     if @value(model, blend) is some(value) { total += weights[Int(model)] * value }
   }
+
+  prove weights.sum() <= 500
 
   nearest(total, weights.sum())
 }

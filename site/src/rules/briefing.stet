@@ -85,6 +85,9 @@ pub type Entrant = blend(Blend) | persistence
 pub const plain_average = Blend.uncorrected(Shares.equal())
 
 pub fn Entrant.forecast(self, briefing: Briefing) -> Tenths {
+  claim never panics
+  claim -3000 <= result <= 3000
+
   match self {
     :blend(blend) => briefing.panel.mix(blend, range_of(briefing.lead))
     :persistence => briefing.latest_high

@@ -1,4 +1,5 @@
 // Days are numbered from 0, which is 1 January. The year is made up, so it has no weekdays.
+import ./rulebook { season_on }
 
 pub const days_in_year = 365
 
@@ -34,7 +35,11 @@ pub fn month_of(day: Int) -> Month {
   Month.all.last_where(month => month.first <= day) else :december
 }
 
-pub fn season_of(day: Int) -> Season { month_of(day).season }
+pub fn season_of(day: Int) -> Season {
+  claim result == season_on(day)
+
+  month_of(day).season
+}
 
 pub fn date_text(day: Int) -> Text {
   month = month_of(day)

@@ -1,15 +1,32 @@
 // The days that everyone is scored on, and the scores. The days are chosen from the year alone,
 // before any blend is looked at, so no blend can gain or lose one.
-import ./briefing { Briefing, Entrant, briefing_for }
+import ./briefing { Briefing, Entrant, briefing_for, forecast_is_by_the_book, is_briefing_for }
 import ./calendar { Season, season_of }
 import ./models { Range, longest_lead, range_of }
+import ./rulebook { counts_in, days_scored, is_score_of, is_scored, leads_in, season_on, squared }
 import ./year { Temperature, Tenths, Year }
+
+part proofs/contest
 
 // One forecast that every entrant has to make, and the answer.
 pub data Trial { day: Size, season: Season, briefing: Briefing, high: Temperature }
 
 // A forecast that was too warm has a positive miss.
 pub fn Trial.miss(self, entrant: Entrant) -> Tenths { entrant.forecast(@briefing) - @high }
+
+// Whether a trial's season, briefing and answer are those of its day.
+spec fn is_trial_in(year: Year, trial: Trial) -> Bool {
+  is_scored(year, trial.day)
+    and trial.season == season_on(trial.day)
+    and trial.high == year.days[trial.day].reading?.high
+    and is_briefing_for(trial.briefing, year, trial.day, trial.briefing.lead)
+}
+
+spec fn are_trials_on(year: Year, day: Int, trials: [Trial]) -> Bool {
+  trials.size == if is_scored(year, day) { 6 } else { 0 } and every i, trial in trials {
+    trial.day == day and trial.briefing.lead == i + 1 and is_trial_in(year, trial)
+  }
+}
 
 // A day has a trial at every lead or at none, so that near and distant scores cover the same days.
 pub fn trials_on(year: Year, day: Size) -> List<Trial> {
@@ -22,6 +39,8 @@ pub fn trials_on(year: Year, day: Size) -> List<Trial> {
       and trial.briefing == briefing_for(year, day, i + 1)
   }
 
+  claim are_trials_on(year, day, result)
+
   reading = year.reading(day) else return []
   var trials = List<Trial>()
   for lead in 1..=longest_lead {
@@ -32,26 +51,62 @@ pub fn trials_on(year: Year, day: Size) -> List<Trial> {
   trials
 }
 
-pub type Contest { pub readonly trials: List<Trial> }
+// Only proofs can read `year`. It lets a score be stated in terms of the raw numbers.
+pub type Contest { pub readonly trials: List<Trial>, pub readonly year: ProofOnly<Year> }
+  claim every trial in @trials { is_trial_in(@year, trial) }
+  claim every scope: Scope { is_counted_up_to(@year.days.size, @trials, @year, scope) }
+  claim every scope: Scope {
+    every entrant: Entrant {
+      is_summed_up_to(@year.days.size, @trials, @year, scope, entrant)
+    }
+  }
 
 pub fn Contest.new(year: Year) -> Contest {
   claim result.trials == range_list(0, year.days.size).flat_map(day => trials_on(year, day))
+  claim identical(result.year, year)
 
   var trials = List<Trial>()
-  for day in 0..year.days.size { trials.append(trials_on(year, day)) }
-  Contest { trials }
+  for day in 0..year.days.size {
+    invariant every scope: Scope { is_counted_up_to(day, trials, year, scope) }
+    invariant every scope: Scope {
+      every entrant: Entrant { is_summed_up_to(day, trials, year, scope, entrant) }
+    }
+
+    more = trials_on(year, day)
+    prove every scope: Scope { is_counted_up_to(day + 1, trials + more, year, scope) } by {
+      counts_go_on(day, trials, more, year, scope)
+    }
+
+    prove every scope: Scope {
+      every entrant: Entrant {
+        is_summed_up_to(day + 1, trials + more, year, scope, entrant)
+      }
+    } by {
+      sums_go_on(day, trials, more, year, scope, entrant)
+    }
+
+    trials.append(more)
+  }
+
+  Contest { trials, year: proof_only(year) }
 }
 
 // A part of the contest. A field that's none leaves nothing out.
 pub data Scope { season: Season? = none, range: Range? = none }
 
 pub fn Scope.covers(self, trial: Trial) -> Bool {
+  claim result
+    == ((@season is none or @season == trial.season) and leads_in(@range).has(trial.briefing.lead))
+
   if @season is some(season) and season != trial.season { return false }
   if @range is some(range) and range != range_of(trial.briefing.lead) { return false }
   true
 }
 
 pub fn Contest.day_count(self, season: Season? = none) -> Size {
+  claim result == days_scored(@year, season).size
+
+  prove is_counted_up_to(@year.days.size, @trials, @year, Scope { season })
   @trials.count(trial => trial.briefing.lead == 1 and Scope { season }.covers(trial))
 }
 
@@ -65,11 +120,17 @@ pub fn Score.error(self) -> F64 { (F64(@squares) / F64(@count)).sqrt() / 10.0 }
 pub fn Score.gain_over(self, other: Score) -> F64 { 100.0 * (1.0 - @error() / other.error()) }
 
 fn squared_miss(trial: Trial, entrant: Entrant) -> Int {
+  claim never panics
+  claim result
+    == (entrant.forecast(trial.briefing) - trial.high)
+      * (entrant.forecast(trial.briefing) - trial.high)
+
   miss = trial.miss(entrant)
   miss * miss
 }
 
 pub fn Contest.score(self, entrant: Entrant, scope: Scope = Scope {}) -> Score {
+  claim is_score_of(@year, entrant, scope, result)
   claim result.count == @trials.count(trial => scope.covers(trial))
   claim result.squares
     == @trials.sum(trial => if scope.covers(trial) { squared_miss(trial, entrant) } else { 0 })
@@ -81,6 +142,10 @@ pub fn Contest.score(self, entrant: Entrant, scope: Scope = Scope {}) -> Score {
     squares += squared_miss(trial, entrant)
   }
 
+  prove count == @trials.count(trial => scope.covers(trial))
+  prove squares
+    == @trials.sum(trial => if scope.covers(trial) { squared_miss(trial, entrant) } else { 0 })
+  proof totals_are_the_score(self, entrant, scope, Score { count, squares })
   Score { count, squares }
 }
 

@@ -3,7 +3,9 @@
 // both.
 import ./blend { Blend }
 import ./briefing { Entrant }
-import ./models { Lead, Model }
+import ./calendar { Season }
+import ./contest { Scope, Score }
+import ./models { Lead, Model, Range }
 import ./year { Year }
 
 // The whole number that's nearest to `total / count`. A half is rounded up.
@@ -99,4 +101,60 @@ pub spec fn forecast_by(year: Year, entrant: Entrant, day: Int, lead: Lead) -> I
     :blend(blend) => blended(year, blend, day, lead)
     :persistence => latest(year, day - lead)
   }
+}
+
+// No entrant has a say in this.
+pub spec fn is_scored(year: Year, day: Int) -> Bool {
+  0 <= day < year.days.size
+    and year.days[day].reading is not none
+    and every lead in 1..=6 { can_be_forecast(year, day, lead) }
+}
+
+// Spring begins on 1 March, summer on 1 June, autumn on 1 September and winter on 1 December.
+pub spec fn season_on(day: Int) -> Season {
+  march = 31 + 28
+  june = march + 31 + 30 + 31
+  september = june + 30 + 31 + 31
+  december = september + 30 + 31 + 30
+  if day < march or day >= december { return :winter }
+  if day < june { :spring } else if day < september { :summer } else { :autumn }
+}
+
+// Whether a day counts toward a season, or toward the whole year if that's none.
+pub spec fn counts_in(year: Year, season: Season?, day: Int) -> Bool {
+  is_scored(year, day) and (season is none or season == season_on(day))
+}
+
+pub spec fn days_scored(year: Year, season: Season?) -> List<Int> {
+  range_list(0, year.days.size).filter(day => counts_in(year, season, day))
+}
+
+pub spec fn leads_in(range: Range?) -> List<Lead> {
+  match range {
+    some(:near) => [1, 2, 3]
+    some(:distant) => [4, 5, 6]
+    none => [1, 2, 3, 4, 5, 6]
+  }
+}
+
+// This is only used on scored days, which `nobody_sits_out` shows to have both numbers.
+pub spec fn squared(year: Year, entrant: Entrant, day: Int, lead: Lead) -> Int {
+  opaque
+
+  forecast = forecast_by(year, entrant, day, lead) else return 0
+  high = year.days.get(day)?.reading?.high else return 0
+  (forecast - high) * (forecast - high)
+}
+
+pub proof fn nobody_sits_out(year: Year, entrant: Entrant, day: Int, lead: Lead) {
+  require is_scored(year, day)
+  claim forecast_by(year, entrant, day, lead) is not none
+  claim year.days.get(day)?.reading is not none
+}
+
+// Whether this is the entrant's score, over each scored day of the scope at each of its leads.
+pub spec fn is_score_of(year: Year, entrant: Entrant, scope: Scope, score: Score) -> Bool {
+  (days, leads) = (days_scored(year, scope.season), leads_in(scope.range))
+  score.count == days.size * leads.size
+    and score.squares == days.sum(day => leads.sum(lead => squared(year, entrant, day, lead)))
 }

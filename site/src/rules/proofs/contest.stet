@@ -1,0 +1,112 @@
+// Shows that the trials add up as the rulebook says, a day at a time.
+part of contest
+
+// Whether `trials` has the right number of forecasts and of days, for the days before `end`.
+spec fn is_counted_up_to(end: Int, trials: [Trial], year: Year, scope: Scope) -> Bool {
+  days = range_list(0, end).count(day => counts_in(year, scope.season, day))
+  trials.count(trial => scope.covers(trial)) == days * leads_in(scope.range).size
+    and trials.count(
+      trial => trial.briefing.lead == 1 and Scope { season: scope.season }.covers(trial)
+    ) == days
+}
+
+proof fn counts_go_on(day: Int, done: [Trial], more: [Trial], year: Year, scope: Scope) {
+  require day >= 0 and is_counted_up_to(day, done, year, scope) and are_trials_on(year, day, more)
+  claim is_counted_up_to(day + 1, done + more, year, scope)
+
+  counts_of_day(day, more, year, scope)
+  count_join(done, more, trial => scope.covers(trial))
+  count_join(
+    done,
+    more,
+    trial => trial.briefing.lead == 1 and Scope { season: scope.season }.covers(trial),
+  )
+}
+
+proof fn counts_of_day(day: Int, trials: [Trial], year: Year, scope: Scope) {
+  require are_trials_on(year, day, trials)
+  claim trials.count(trial => scope.covers(trial))
+    == if counts_in(year, scope.season, day) { leads_in(scope.range).size } else { 0 }
+  claim trials.count(
+    trial => trial.briefing.lead == 1 and Scope { season: scope.season }.covers(trial)
+  ) == if counts_in(year, scope.season, day) { 1 } else { 0 }
+
+  if is_scored(year, day) {
+    prove trials == [trials[0], trials[1], trials[2], trials[3], trials[4], trials[5]]
+  }
+}
+
+// Whether `trials` has the right sum of squared misses, for the days before `end`.
+spec fn is_summed_up_to(
+  end: Int,
+  trials: [Trial],
+  year: Year,
+  scope: Scope,
+  entrant: Entrant,
+) -> Bool {
+  trials.sum(trial => if scope.covers(trial) { squared_miss(trial, entrant) } else { 0 })
+    == range_list(0, end).sum(day => squares_on(day, year, scope, entrant))
+}
+
+spec fn squares_on(day: Int, year: Year, scope: Scope, entrant: Entrant) -> Int {
+  if not counts_in(year, scope.season, day) { return 0 }
+  leads_in(scope.range).sum(lead => squared(year, entrant, day, lead))
+}
+
+proof fn sums_go_on(
+  day: Int,
+  done: [Trial],
+  more: [Trial],
+  year: Year,
+  scope: Scope,
+  entrant: Entrant,
+) {
+  require day >= 0
+    and is_summed_up_to(day, done, year, scope, entrant)
+    and are_trials_on(year, day, more)
+  claim is_summed_up_to(day + 1, done + more, year, scope, entrant)
+
+  sum_of_day(day, more, year, scope, entrant)
+  sum_join(done, more, trial => if scope.covers(trial) { squared_miss(trial, entrant) } else { 0 })
+}
+
+proof fn sum_of_day(day: Int, trials: [Trial], year: Year, scope: Scope, entrant: Entrant) {
+  require are_trials_on(year, day, trials)
+  claim trials.sum(trial => if scope.covers(trial) { squared_miss(trial, entrant) } else { 0 })
+    == squares_on(day, year, scope, entrant)
+
+  if is_scored(year, day) {
+    prove every i, trial in trials {
+      squared_miss(trial, entrant) == squared(year, entrant, day, i + 1)
+    } by {
+      forecast_is_by_the_book(entrant, trial.briefing, year, day, i + 1)
+    }
+
+    prove trials == [trials[0], trials[1], trials[2], trials[3], trials[4], trials[5]]
+    prove trials.sum(trial => if scope.covers(trial) { squared_miss(trial, entrant) } else { 0 })
+        == squares_on(day, year, scope, entrant) by {
+      cases scope.range
+      cases counts_in(year, scope.season, day)
+    }
+  }
+}
+
+proof fn totals_are_the_score(contest: Contest, entrant: Entrant, scope: Scope, score: Score) {
+  require score.count == contest.trials.count(trial => scope.covers(trial))
+  require score.squares == contest.trials.sum(trial => if scope.covers(trial) {
+    squared_miss(trial, entrant)
+  } else {
+    0
+  })
+
+  claim is_score_of(contest.year, entrant, scope, score)
+
+  year = contest.year
+  prove is_counted_up_to(year.days.size, contest.trials, year, scope)
+  prove is_summed_up_to(year.days.size, contest.trials, year, scope, entrant)
+  filter_sum(
+    range_list(0, year.days.size),
+    day => counts_in(year, scope.season, day),
+    day => leads_in(scope.range).sum(lead => squared(year, entrant, day, lead)),
+  )
+}
