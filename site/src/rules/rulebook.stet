@@ -5,7 +5,9 @@ import ./blend { Blend }
 import ./briefing { Entrant }
 import ./calendar { Season }
 import ./contest { Scope, Score }
+import ./lineup { Rival }
 import ./models { Lead, Model, Range }
+import ./shares { Shares }
 import ./year { Year }
 
 // The whole number that's nearest to `total / count`. A half is rounded up.
@@ -157,4 +159,23 @@ pub spec fn is_score_of(year: Year, entrant: Entrant, scope: Scope, score: Score
   (days, leads) = (days_scored(year, scope.season), leads_in(scope.range))
   score.count == days.size * leads.size
     and score.squares == days.sum(day => leads.sum(lead => squared(year, entrant, day, lead)))
+}
+
+// A draft or a saved blend competes with all of its own settings. The benchmarks are uncorrected.
+pub spec fn entered_as(rival: Rival) -> Entrant {
+  match rival {
+    :draft(blend) => :blend(blend)
+    :saved(saved) => :blend(saved.blend)
+    :persistence => :persistence
+    :average => benchmark(Shares { percents: [20, 20, 20, 20, 20] })
+    :model(:atlas) => benchmark(Shares { percents: [100, 0, 0, 0, 0] })
+    :model(:boreal) => benchmark(Shares { percents: [0, 100, 0, 0, 0] })
+    :model(:cirrus) => benchmark(Shares { percents: [0, 0, 100, 0, 0] })
+    :model(:dynamo) => benchmark(Shares { percents: [0, 0, 0, 100, 0] })
+    :model(:elder) => benchmark(Shares { percents: [0, 0, 0, 0, 100] })
+  }
+}
+
+spec fn benchmark(shares: Shares) -> Entrant {
+  :blend(Blend { near: shares, distant: shares, removes_bias: [false; 5] })
 }

@@ -6,7 +6,7 @@ import ../collection
 import ../dataset
 import ../rules/calendar { Season }
 import ../rules/contest { Scope }
-import ../rules/lineup { Rival, placings }
+import ../rules/lineup { Rival, leaderboard_rivals, placings }
 import ../rules/models { Range }
 import ../rules/shelf { Saved }
 import ../workbench
@@ -20,16 +20,10 @@ var range: Range? = none
 data Row { rival: Rival, place: Int, name: Text, error: F64, gain: F64 }
 Row is fields.Fields
 
-fn rivals() -> List<Rival> {
-  var all: List<Rival> = [:average, :persistence]
-  for saved in collection.shelf.blends { all.push(:saved(saved)) }
-  if collection.shelf.name_of(workbench.blend) is none { all.push(:draft(workbench.blend)) }
-  all
-}
-
 fn rows_in(scope: Scope) -> List<Row> {
   average = dataset.contest.score(Rival.average.entrant(), scope: scope)
-  placings(dataset.contest, rivals(), scope).map(it => Row {
+  rivals = leaderboard_rivals(collection.shelf, workbench.blend)
+  placings(dataset.contest, rivals, scope).map(it => Row {
     rival: it.rival,
     place: it.place,
     name: it.rival.label(),
