@@ -32,18 +32,18 @@ pub fn start_of_slide(range: Range, model: Model) -> Blend {
 }
 
 pub fn slide(range: Range, model: Model, share: Percent) {
-  before = start_of_slide(range, model).shares(range)
+  start = start_of_slide(range, model)
   if held_shares(range, model) is none {
     @history.record(@blend)
-    @grip = Grip { range, model, before }
+    @grip = Grip { range, model, before: start.shares(range) }
   }
 
-  @draft.set(@blend.with_shares(range, before.moved(model, share)))
+  @draft.set(start.moved(range, model, share))
 }
 
 // Puts a slider at `share`, as a step of its own for Undo.
 pub fn jump(range: Range, model: Model, share: Percent) {
-  load(@blend.with_shares(range, start_of_slide(range, model).shares(range).moved(model, share)))
+  load(start_of_slide(range, model).moved(range, model, share))
 }
 
 pub fn load(next: Blend) {
@@ -53,15 +53,9 @@ pub fn load(next: Blend) {
   @draft.set(next)
 }
 
-pub fn set_correction(model: Model, is_on: Bool) {
-  var next = copy @blend
-  next.removes_bias[Int(model)] = is_on
-  load(next)
-}
+pub fn set_correction(model: Model, is_on: Bool) { load(@blend.with_correction(model, is_on)) }
 
-pub fn share_equally() {
-  load(Blend { ..@blend, near: Shares.equal(), distant: Shares.equal() })
-}
+pub fn share_equally() { load(@blend.with_equal_shares()) }
 
 pub fn go_back() {
   var earlier = copy @blend

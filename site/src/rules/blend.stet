@@ -2,7 +2,7 @@
 import json { Json }
 import ./models { Model, Range, model_count }
 import ./rounding { nearest }
-import ./shares { Shares }
+import ./shares { Percent, Shares }
 import ./year { Difference, Temperature, Tenths }
 
 // Everything that a student chooses.
@@ -23,13 +23,45 @@ pub fn Blend.shares(self, range: Range) -> read Shares {
 }
 
 pub fn Blend.with_shares(self, range: Range, shares: Shares) -> Blend {
+  claim result.removes_bias == @removes_bias
+  claim result.near == if range == :near { shares } else { @near }
+  claim result.distant == if range == :distant { shares } else { @distant }
+
   match range {
     :near => Blend { ..self, near: shares }
     :distant => Blend { ..self, distant: shares }
   }
 }
 
+// The blend after one slider has moved. The other range and the switches stay as they were.
+pub fn Blend.moved(self, range: Range, model: Model, share: Percent) -> Blend {
+  claim result.removes_bias == @removes_bias
+  claim result.near == if range == :near { @near.moved(model, share) } else { @near }
+  claim result.distant == if range == :distant { @distant.moved(model, share) } else { @distant }
+
+  @with_shares(range, @shares(range).moved(model, share))
+}
+
+pub fn Blend.with_equal_shares(self) -> Blend {
+  claim result.removes_bias == @removes_bias
+  claim result.near.percents == [20; 5] and result.distant.percents == [20; 5]
+
+  Blend { ..self, near: Shares.equal(), distant: Shares.equal() }
+}
+
 pub fn Blend.corrects(self, model: Model) -> Bool { @removes_bias[Int(model)] }
+
+pub fn Blend.with_correction(self, model: Model, is_on: Bool) -> Blend {
+  claim result.near == @near and result.distant == @distant
+  claim every other: Model {
+    result.removes_bias[Int(other)]
+      == if other == model { is_on } else { @removes_bias[Int(other)] }
+  }
+
+  var next = copy self
+  next.removes_bias[Int(model)] = is_on
+  next
+}
 
 // One model's forecast, and its recent bias as that stood when the forecast was issued.
 pub data Call { forecast: Temperature, bias: Difference }

@@ -23,7 +23,7 @@ pub fn Misses.between(contest: Contest, blend: Blend, range: Range, a: Model, b:
 
 // Pairs a model's misses with those that the blend would have without it.
 pub fn Misses.against_rest(contest: Contest, blend: Blend, range: Range, model: Model) -> Misses {
-  rest = blend.with_shares(range, blend.shares(range).moved(model, 0))
+  rest = blend.moved(range, model, 0)
   pairs = contest.trials.filter_map(trial => {
     if not Scope { range }.covers(trial) { return none }
     some((try own_miss(trial, model, blend), trial.briefing.panel.mix(rest, range) - trial.high))

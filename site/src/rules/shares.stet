@@ -23,6 +23,7 @@ pub fn Shares.moved(self, model: Model, share: Percent) -> Shares {
   spec had = 100 - @of(model)
   spec left = 100 - share
   claim result.of(model) == share
+  claim if share == @of(model) { result == self }
 
   // Each of the others is less than one point from its exact proportion.
   claim every other: Model {

@@ -2,6 +2,7 @@
 import ./blend { Blend }
 import ./contest { Contest, Scope, Score }
 import ./models { Model, Range }
+import ./rulebook { is_score_of }
 import ./shares { Percent }
 
 const step = 5
@@ -19,18 +20,45 @@ pub fn Worth.new(
   model: Model,
   share: Percent,
 ) -> Worth {
+  claim result.model == model and result.now.share == share and result.stops.has(result.now)
+  claim result.stops.first()?.share == 0 and result.stops.last()?.share == 100
+
+  // Each stop has the score that the student would get by moving the slider there.
+  claim every stop in result.stops {
+    is_score_of(
+      contest.year,
+      :blend(start.moved(range, model, stop.share)),
+      Scope { range },
+      stop.score,
+    )
+  }
+
   now = stop_at(contest, start, range, model, share)
   var stops: List<Stop> = [now]
   for tried in 0..=100 by step {
+    invariant tried == 0 or any stop in stops { stop.share == 0 }
+
     if tried != share { stops.push(stop_at(contest, start, range, model, tried)) }
   }
 
+  prove any stop in stops { stop.share == 0 }
+  prove any stop in stops { stop.share == 100 }
   stops.sort_by(stop => stop.share)
+  prove any stop in stops { stop.share == 0 }
+  prove any stop in stops { stop.share == 100 }
   Worth { model, stops, now }
 }
 
 fn stop_at(contest: Contest, start: Blend, range: Range, model: Model, share: Percent) -> Stop {
-  blend = start.with_shares(range, start.shares(range).moved(model, share))
+  claim result.share == share
+  claim is_score_of(
+    contest.year,
+    :blend(start.moved(range, model, share)),
+    Scope { range },
+    result.score,
+  )
+
+  blend = start.moved(range, model, share)
   Stop { share, score: contest.score(:blend(blend), scope: Scope { range }) }
 }
 
