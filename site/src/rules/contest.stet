@@ -54,6 +54,11 @@ pub fn trials_on(year: Year, day: Size) -> List<Trial> {
 // Only proofs can read `year`. It lets a score be stated in terms of the raw numbers.
 pub type Contest { pub readonly trials: List<Trial>, pub readonly year: ProofOnly<Year> }
   claim every trial in @trials { is_trial_in(@year, trial) }
+  claim every day in 0..@year.days.size {
+    if is_scored(@year, day) {
+      any trial in @trials { trial.day == day }
+    }
+  }
   claim every scope: Scope { is_counted_up_to(@year.days.size, @trials, @year, scope) }
   claim every scope: Scope {
     every entrant: Entrant {
@@ -67,6 +72,12 @@ pub fn Contest.new(year: Year) -> Contest {
 
   var trials = List<Trial>()
   for day in 0..year.days.size {
+    invariant every done in 0..day {
+      if is_scored(year, done) {
+        any trial in trials { trial.day == done }
+      }
+    }
+
     invariant every scope: Scope { is_counted_up_to(day, trials, year, scope) }
     invariant every scope: Scope {
       every entrant: Entrant { is_summed_up_to(day, trials, year, scope, entrant) }

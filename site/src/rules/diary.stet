@@ -1,14 +1,25 @@
 // The year at one lead, a day at a time, including the days that aren't scored.
 import ./bias { window_days }
 import ./blend { Blend }
-import ./briefing { Briefing, Entrant, briefing_for }
+import ./briefing { Briefing, Entrant, briefing_for, is_briefing_for }
 import ./contest { Contest }
 import ./models { Lead, Model, longest_lead }
+import ./rulebook { arrived, can_be_forecast }
 import ./year { Temperature, Tenths, Year }
 
 pub data Entry { day: Size, high: Temperature?, briefing: Briefing?, is_scored: Bool }
 
 pub fn diary(year: Year, contest: Contest, lead: Lead) -> List<Entry> {
+  claim result.size == year.days.size
+  claim every day, entry in result {
+    entry.day == day
+      and entry.high == year.days[day].reading?.high
+      and (entry.briefing is not none) == can_be_forecast(year, day, lead)
+      and if entry.briefing is some(briefing) { is_briefing_for(briefing, year, day, lead) }
+  }
+
+  claim every day, entry in result { entry.is_scored == rulebook.is_scored(contest.year, day) }
+
   scored = Set.of(contest.trials.map(trial => trial.day))
   List.filled_by(year.days.size, day => Entry {
     day,
@@ -60,6 +71,8 @@ pub fn evidence_for(year: Year, day: Size, lead: Lead) -> List<(Int, Evidence)> 
 }
 
 fn evidence_of(year: Year, day: Int, issued: Int) -> Evidence {
+  claim (result == :arrived) == (arrived(year, day, issued) is not none)
+
   if day > issued { return :future }
   if year.known_high(day, issued) is not none { return :arrived }
   if year.reading(day) is none { :lost } else { :late }

@@ -9,12 +9,21 @@ pub const longest_name = 40
 pub data Saved { name: Text, blend: Blend }
 pub Saved is Json
 
+// A link is a saved blend's JSON. Its name, shares and switches all come back from that.
+pub proof fn saved_reads_back(saved: Saved) {
+  claim json.try_decode<Saved>(json.encode(saved)) == saved
+}
+
 pub type Shelf { pub readonly blends: List<Saved> = [] }
   where every later in 0..blends.size {
     every earlier in 0..later { blends[earlier].name != blends[later].name }
   }
 
 pub Shelf is Json
+
+pub proof fn shelf_reads_back(shelf: Shelf) {
+  claim json.try_decode<Shelf>(json.encode(shelf)) == shelf
+}
 
 pub fn Shelf.new() -> Shelf { Shelf {} }
 
