@@ -4,7 +4,7 @@ import test_tabs { BrowserTab, css, open_tab, role }
 import ./driving { distant_shares, near_shares, rows_of, save_as, shown_error, standings }
 import ./plain_page {
   advice, alone, blend_of, by_range, by_season, correlations, day_figures, degrees, error,
-  leaderboard, real_rows, tuned, workings,
+  leaderboard, mean, misses, real_rows, tuned, workings,
 }
 import ./rules/blend { Blend }
 import ./rules/calendar { Season }
@@ -116,6 +116,15 @@ test "a switch changes its own model's correction and nothing else" {
   expect shown_error(tab) == degrees(error(real_rows(), expected))
 }
 
+test "beside each switch is what it does to that model alone" {
+  rows = real_rows()
+  tab = open_with(alone(:atlas, corrected: Model.all))
+  expect tab.texts(css(".alone")) == Model.all.map(model => {
+    (before, after) = (alone(model), alone(model, corrected: [model]))
+    "{degrees(error(rows, before))} → {degrees(error(rows, after))} alone"
+  })
+}
+
 test "the charts and the worst miss follow the corrections" {
   blend = alone(:dynamo, corrected: [:dynamo])
   rows = real_rows().filter(row => row.lead == 5)
@@ -146,6 +155,11 @@ fn expect_plain_figures(blend: Blend, season: Season, range: Range) {
 
   tab.click(role(:tab, "Shared mistakes"))
   expect tab.texts(css(".cell")).join(" ") == correlations(in_range, blend)
+
+  pairs = misses(in_range, blend, :atlas, :elder)
+  errors =
+    [mean(pairs, (a, _) => a * a), mean(pairs, (_, b) => b * b)].map(it => degrees(it.sqrt()))
+  expect tab.has_text(css("#verdict"), "Atlas's error was {errors[0]} and Elder's was {errors[1]}")
 
   tab.click(role(:tab, "Seasons"))
   expect tab.texts(css(".season .own strong")) == by_season(rows, blend)

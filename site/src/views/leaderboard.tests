@@ -1,5 +1,8 @@
+import json
 import test_tabs { BrowserTab, css, open_tab, role, wait }
 import ../driving { add_elder, near_shares, save_as, shown_error, standings }
+import ../plain_page { blend_of, leaderboard, real_rows }
+import ../rules/shelf { Shelf }
 
 with test_tabs
 
@@ -129,4 +132,30 @@ test "a row shows its blend's shares and corrections" {
     [1, 2].map(n => tab.attribute(css("{row} .share-bar:nth-child({n})"), "aria-label") else "")
   expect bars == ["Atlas 80%, Elder 20%", "Atlas 75%, Elder 25%"]
   expect tab.texts(css(".recipe small")) == ["Bias removed: Boreal"]
+}
+
+test "a saved blend's row keeps its own shares when the sliders move" {
+  tab = open_with_one_saved()
+  tab.type("Cirrus, near", "100")
+  tab.type("Cirrus, distant", "100")
+  row = ".leaderboard tbody tr:first-child"
+  bars =
+    [1, 2].map(n => tab.attribute(css("{row} .share-bar:nth-child({n})"), "aria-label") else "")
+  expect bars == ["Atlas 80%, Elder 20%", "Atlas 75%, Elder 25%"]
+}
+
+test "a whole class's blends are ranked together, across the table's pages" {
+  var shelf = Shelf()
+  for share in 0..40 {
+    percents: List<Int> = [100 - share, 0, 0, 0, share]
+    _ = shelf.add("Student {share}", blend_of(percents, percents))
+  }
+
+  tab = open_tab("/")
+  tab.store(:local, "blends", json.encode(shelf))
+  tab.click("Leaderboard")
+  first_page = standings(tab)
+  tab.click("Next page")
+  expect first_page + standings(tab)
+    == leaderboard(real_rows(), shelf.blends.map(saved => (saved.name, saved.blend)))
 }
