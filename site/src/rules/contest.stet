@@ -51,20 +51,19 @@ pub fn trials_on(year: Year, day: Size) -> List<Trial> {
   trials
 }
 
+// Whether the trials of the days before `end` leave out no scored day, and give every entrant the
+// rulebook's totals in every scope.
+spec fn add_up(end: Int, trials: [Trial], year: Year) -> Bool {
+  has_each_day_up_to(end, trials, year) and every scope: Scope {
+    is_counted_up_to(end, trials, year, scope)
+      and every entrant: Entrant { is_summed_up_to(end, trials, year, scope, entrant) }
+  }
+}
+
 // Only proofs can read `year`. It lets a score be stated in terms of the raw numbers.
 pub type Contest { pub readonly trials: List<Trial>, pub readonly year: ProofOnly<Year> }
   claim every trial in @trials { is_trial_in(@year, trial) }
-  claim every day in 0..@year.days.size {
-    if is_scored(@year, day) {
-      any trial in @trials { trial.day == day }
-    }
-  }
-  claim every scope: Scope { is_counted_up_to(@year.days.size, @trials, @year, scope) }
-  claim every scope: Scope {
-    every entrant: Entrant {
-      is_summed_up_to(@year.days.size, @trials, @year, scope, entrant)
-    }
-  }
+  claim add_up(@year.days.size, @trials, @year)
 
 pub fn Contest.new(year: Year) -> Contest {
   claim result.trials == range_list(0, year.days.size).flat_map(day => trials_on(year, day))
@@ -72,30 +71,10 @@ pub fn Contest.new(year: Year) -> Contest {
 
   var trials = List<Trial>()
   for day in 0..year.days.size {
-    invariant every done in 0..day {
-      if is_scored(year, done) {
-        any trial in trials { trial.day == done }
-      }
-    }
-
-    invariant every scope: Scope { is_counted_up_to(day, trials, year, scope) }
-    invariant every scope: Scope {
-      every entrant: Entrant { is_summed_up_to(day, trials, year, scope, entrant) }
-    }
+    invariant add_up(day, trials, year)
 
     more = trials_on(year, day)
-    prove every scope: Scope { is_counted_up_to(day + 1, trials + more, year, scope) } by {
-      counts_go_on(day, trials, more, year, scope)
-    }
-
-    prove every scope: Scope {
-      every entrant: Entrant {
-        is_summed_up_to(day + 1, trials + more, year, scope, entrant)
-      }
-    } by {
-      sums_go_on(day, trials, more, year, scope, entrant)
-    }
-
+    proof one_more_day(day, trials, more, year)
     trials.append(more)
   }
 
@@ -131,10 +110,9 @@ pub fn Score.error(self) -> F64 { (F64(@squares) / F64(@count)).sqrt() / 10.0 }
 pub fn Score.gain_over(self, other: Score) -> F64 { 100.0 * (1.0 - @error() / other.error()) }
 
 fn squared_miss(trial: Trial, entrant: Entrant) -> Int {
+  spec too_warm = entrant.forecast(trial.briefing) - trial.high
   claim never panics
-  claim result
-    == (entrant.forecast(trial.briefing) - trial.high)
-      * (entrant.forecast(trial.briefing) - trial.high)
+  claim result == too_warm * too_warm
 
   miss = trial.miss(entrant)
   miss * miss

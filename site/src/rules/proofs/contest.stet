@@ -1,6 +1,30 @@
 // Shows that the trials add up as the rulebook says, a day at a time.
 part of contest
 
+proof fn one_more_day(day: Int, done: [Trial], more: [Trial], year: Year) {
+  require day >= 0 and add_up(day, done, year) and are_trials_on(year, day, more)
+  claim add_up(day + 1, done + more, year)
+
+  prove has_each_day_up_to(day + 1, done + more, year)
+  prove every scope: Scope { is_counted_up_to(day + 1, done + more, year, scope) } by {
+    counts_go_on(day, done, more, year, scope)
+  }
+
+  prove every scope: Scope {
+    every entrant: Entrant { is_summed_up_to(day + 1, done + more, year, scope, entrant) }
+  } by {
+    sums_go_on(day, done, more, year, scope, entrant)
+  }
+}
+
+spec fn has_each_day_up_to(end: Int, trials: [Trial], year: Year) -> Bool {
+  every day in 0..end {
+    if is_scored(year, day) {
+      any trial in trials { trial.day == day }
+    }
+  }
+}
+
 // Whether `trials` has the right number of forecasts and of days, for the days before `end`.
 spec fn is_counted_up_to(end: Int, trials: [Trial], year: Year, scope: Scope) -> Bool {
   days = range_list(0, end).count(day => counts_in(year, scope.season, day))
