@@ -120,6 +120,10 @@ pub fn Panel.weights(self, shares: Shares) -> [Int; model_count] {
     }
   }
 
+  // Some model ran, so one of the weights isn't zero. Without these steps, the search is long.
+  prove weights.all(weight => weight >= 0)
+  prove any model: Model { @has(model) }
+  prove any model: Model { weights[Int(model)] > 0 }
   weights
 }
 

@@ -75,8 +75,6 @@ pub proof fn briefing_never_peeks(a: Year, b: Year, day: Size, lead: Lead) {
   } by {
     bias_never_peeks(a, b, model, lead, day - lead)
   }
-
-  prove latest_high(a, day - lead) == latest_high(b, day - lead)
 }
 
 // Persistence is the guess that tomorrow, and each day after it, will be like today.
@@ -85,6 +83,7 @@ pub type Entrant = blend(Blend) | persistence
 pub const plain_average = Blend.uncorrected(Shares.equal())
 
 pub fn Entrant.forecast(self, briefing: Briefing) -> Tenths {
+  // `forecast_is_by_the_book` says what the result is.
   claim never panics
   claim -3000 <= result <= 3000
 

@@ -71,6 +71,7 @@ pub fn Contest.new(year: Year) -> Contest {
 
   var trials = List<Trial>()
   for day in 0..year.days.size {
+    // The totals are right for the days so far, and each day's trials keep them right.
     invariant add_up(day, trials, year)
 
     more = trials_on(year, day)
@@ -96,7 +97,6 @@ pub fn Scope.covers(self, trial: Trial) -> Bool {
 pub fn Contest.day_count(self, season: Season? = none) -> Size {
   claim result == days_scored(@year, season).size
 
-  prove is_counted_up_to(@year.days.size, @trials, @year, Scope { season })
   @trials.count(trial => trial.briefing.lead == 1 and Scope { season }.covers(trial))
 }
 
@@ -131,9 +131,6 @@ pub fn Contest.score(self, entrant: Entrant, scope: Scope = Scope {}) -> Score {
     squares += squared_miss(trial, entrant)
   }
 
-  prove count == @trials.count(trial => scope.covers(trial))
-  prove squares
-    == @trials.sum(trial => if scope.covers(trial) { squared_miss(trial, entrant) } else { 0 })
   proof totals_are_the_score(self, entrant, scope, Score { count, squares })
   Score { count, squares }
 }

@@ -41,11 +41,9 @@ pub fn Worth.new(
     if tried != share { stops.push(stop_at(contest, start, range, model, tried)) }
   }
 
-  prove any stop in stops { stop.share == 0 }
   prove any stop in stops { stop.share == 100 }
   stops.sort_by(stop => stop.share)
   prove any stop in stops { stop.share == 0 }
-  prove any stop in stops { stop.share == 100 }
   Worth { model, stops, now }
 }
 

@@ -5,7 +5,6 @@ proof fn one_more_day(day: Int, done: [Trial], more: [Trial], year: Year) {
   require day >= 0 and add_up(day, done, year) and are_trials_on(year, day, more)
   claim add_up(day + 1, done + more, year)
 
-  prove has_each_day_up_to(day + 1, done + more, year)
   prove every scope: Scope { is_counted_up_to(day + 1, done + more, year, scope) } by {
     counts_go_on(day, done, more, year, scope)
   }
@@ -40,11 +39,6 @@ proof fn counts_go_on(day: Int, done: [Trial], more: [Trial], year: Year, scope:
 
   counts_of_day(day, more, year, scope)
   count_join(done, more, trial => scope.covers(trial))
-  count_join(
-    done,
-    more,
-    trial => trial.briefing.lead == 1 and Scope { season: scope.season }.covers(trial),
-  )
 }
 
 proof fn counts_of_day(day: Int, trials: [Trial], year: Year, scope: Scope) {
@@ -91,7 +85,6 @@ proof fn sums_go_on(
   claim is_summed_up_to(day + 1, done + more, year, scope, entrant)
 
   sum_of_day(day, more, year, scope, entrant)
-  sum_join(done, more, trial => if scope.covers(trial) { squared_miss(trial, entrant) } else { 0 })
 }
 
 proof fn sum_of_day(day: Int, trials: [Trial], year: Year, scope: Scope, entrant: Entrant) {
