@@ -22,6 +22,9 @@ pub fn Shares.of(self, model: Model) -> Percent { @percents[Int(model)] }
 pub fn Shares.moved(self, model: Model, share: Percent) -> Shares {
   spec had = 100 - @of(model)
   spec left = 100 - share
+
+  // Shares are checked as they're made, so this says that the new ones always add up to 100.
+  claim never panics
   claim result.of(model) == share
   claim if share == @of(model) { result == self }
 
@@ -38,13 +41,16 @@ pub fn Shares.moved(self, model: Model, share: Percent) -> Shares {
   weights[Int(model)] = 0
   var percents = divide(100 - share, weights)
   percents[Int(model)] = share
+  prove percents.all(it => 0 <= it <= 100) and percents.sum() == 100
   Shares { percents }
 }
 
 // Divides `total` into whole numbers. What's lost by rounding one part is carried to the next.
 fn divide(total: Percent, weights: [Int]) -> List<Int> {
   spec whole_weight = weights.sum()
-  proved require whole_weight > 0 and weights.all(it => it >= 0)
+  proved require whole_weight > 0
+    and weights.size == model_count
+    and weights.all(it => 0 <= it <= 100)
   claim result.size == weights.size and result.sum() == total
   claim every i, part in result {
     part >= 0 and -whole_weight < part * whole_weight - weights[i] * total < whole_weight
