@@ -24,31 +24,58 @@ the same year, which can be downloaded as CSV.
 
 ## The rules, and what's proved
 
-The rules are in site/src/rules. The proofs are about calls that return, so they don't rule out a
-panic.
+The rules are in site/src/rules. rulebook.stet there states them in terms of a year's raw numbers and
+a blend's raw settings, and calls none of the code. The proofs hold for any year and any blend.
 
 **A bias correction uses only observations that were available when the forecast was issued.**
 It's proved that changing the readings that hadn't arrived by then, or the forecasts that hadn't
-been issued, changes nothing that a blend or "tomorrow = today" is given to work from. That the
-correction is the mean miss over the last 28 days, and is subtracted from just the chosen models,
-is only tested.
+been issued, changes nothing that a blend or "tomorrow = today" is given to work from. It's also
+proved that the bias is the model's mean miss at that lead, to the nearest 0.1°, over the readings
+that had arrived from the last 28 days, or zero if there are fewer than five misses. It's subtracted
+from just the models whose switches are on.
 
 **When a model is missing, its weight passes proportionally to the others.** That's proved, and so
 is that the blend is the weighted mean to the nearest 0.1°, and never outside the range of the
 models that ran, after their corrections. It's also proved that a slider leaves shares that add up
 to 100, with each of the others less than a point from its exact proportion.
 
-**Blends are always ranked on exactly the same days.** The days are chosen from the year alone. It's
-proved that a day is scored at all six leads or at none, that everyone in a ranking is scored on
-the same forecasts whoever else has entered, and that a lower error means a better place. Which
-forecasts belong to a season or to near and distant days is only tested, as is finding the days
-that can be forecast at all.
+**Blends are always ranked on exactly the same days.** It's proved that the year alone decides which
+days are scored, and that every entrant has a forecast for each of them at all six leads. A ranking
+covers exactly the scored days of its season, at exactly the leads of near days, distant days or
+both, and the count in "the same 347 days" is the number of those days. That this year has 347 is
+tested.
 
-It's also proved that adding a blend to the saved list never replaces or changes another.
+**A blend is ranked on its own settings.** It's proved that each score in a ranking is the sum of
+the squared misses that the entrant's own shares and switches give, and that a lower sum means a
+better place. The leaderboard's list has every saved blend and both benchmarks, and the draft unless
+it's saved. Each point of a curve in "Who earns a share" has the score that moving the slider there
+gives, corrections included.
 
-Everything else is only tested: the made-up year, the correlations, the curves and arrows, storage,
-links, and all that the page draws. The scoring is compared with a plain version on generated years.
-Page tests compare the figures with ones that a separate program worked out from the raw data.
+**A blend's settings don't get lost.** It's proved that moving a slider keeps the switches and the
+other range, that Equal shares keeps the switches, and that a switch changes only itself. A saved
+blend, or the whole list, reads back from its JSON unchanged, and adding a blend to the list never
+replaces or changes another.
+
+### Where the proofs stop
+
+- They cover the functions in site/src/rules. That each button and tab passes them the right blend,
+  season and range, and shows what they return, is only tested. So are Load, Undo, Restore, the
+  browser's storage, and putting a blend's JSON in an address.
+- A proved score is an exact count and sum of squares. Turning it into degrees, a gain or a goal is
+  only tested, as are the correlations, the arrows, the CSV and the made-up year itself.
+- On Day by day, it's proved which days are marked as scored, what each day's forecast is made from,
+  and which readings count as having arrived. The rest of that tab is only tested.
+- They're about calls that return. Working out one forecast's miss and moving a slider are proved
+  not to panic, and the rest isn't.
+- Shares that come from a link or from storage are checked as they're read, and refused unless they
+  add up to 100.
+
+### What's tested
+
+rules/plain_model.tests is a slow, plain version of the scoring. Rankings are compared with it in
+every season and range, on generated years that are full of gaps. corrections.tests follows blends
+that have switches on through saving, loading and links, and compares all five tabs with the plain
+version. figures.tests uses it to work out the figures that the other page tests expect.
 
     stet prove --thorough
     stet test --thorough --scripts
@@ -62,6 +89,7 @@ Page tests compare the figures with ones that a separate program worked out from
   reading to repeat. That's 347 of the 365.
 - Forecasts are issued in the evening, after that day's high is normally reported. Some readings
   arrive days late, and a few never do. "Tomorrow = today" repeats the latest that had arrived.
+- Seasons are whole months, and winter is January, February and December of the one year.
 - Bias is measured for each model at each lead, and counts as zero until there are five misses to
   go on. One switch covers a model's near and distant days.
 - The plain average has equal shares and no corrections.
@@ -72,7 +100,8 @@ Page tests compare the figures with ones that a separate program worked out from
 
 site/src/rules has no vars or views. The page's state is in dataset, workbench, collection and
 focus, beside app.stet, and site/src/views draws it. Changing the recipes or the seed in
-rules/weather.stet changes every score, so the page tests' figures and the hints would need redoing.
+rules/weather.stet changes every score. figures.tests then fails with the new figures, which go into
+the page tests too, and the hints would need another look.
 
 The page uses Stet's look, icons, tabs, dialog, toasts, tooltips, data_table and undo. The
 correlation matrix isn't a data_table, since it's a triangle of buttons with no rows to sort or
