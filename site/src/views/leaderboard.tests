@@ -89,14 +89,29 @@ test "a deleted blend can be restored" {
   expect standings(tab) == with_one_saved
 }
 
-test "restoring doesn't replace a blend that has taken the name since" {
+test "restoring keeps both blends when another has taken the name since" {
   tab = open_with_one_saved()
   tab.click("Delete Odd couple")
   tab.click("Equal shares")
   save_as(tab, "Odd couple")
   tab.click("Restore")
-  expect tab.is_visible("Another blend has that name.")
-  expect standings(tab)[1] == "1 Odd couple 1.472° 0.0%"
+  expect standings(tab)[0] == "1 Odd couple (2) 1.451° +1.4%"
+  expect standings(tab)[2] == "2 Odd couple 1.472° 0.0%"
+  expect tab.is_visible("Another blend has that name, so it's back as “Odd couple (2)”.")
+}
+
+test "a blend that there's no room to restore stays on offer" {
+  tab = open_with_one_saved()
+  tab.click("Delete Odd couple")
+  tab.set_storage_full(true)
+  tab.click("Restore")
+  expect standings(tab)[0] == "1 Your blend 1.451° +1.4%"
+  wait(1h)
+  tab.set_storage_full(false)
+  tab.click("Restore")
+  tab.reload()
+  tab.click("Leaderboard")
+  expect standings(tab) == with_one_saved
 }
 
 test "two tabs save to one leaderboard" {
