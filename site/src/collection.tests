@@ -2,7 +2,6 @@
 import json
 import test_tabs { BrowserTab, css, open_tab, role, wait }
 import ./driving { save_as }
-import ./rules/models { Model }
 
 with test_tabs
 

@@ -39,9 +39,37 @@ pub fn Shelf.add(edit self, typed_name: Str, blend: Blend) -> Text {
   if name.is_empty() { fail Refusal.no_name }
   if name.char_count() > longest_name { fail Refusal.long_name }
   if @name_of(blend) is some(other) { fail Refusal.already_saved(other) }
-  if @blends.any(saved => are_alike(saved.name, name)) { fail Refusal.name_taken }
+  if @has_name(name) { fail Refusal.name_taken }
   @blends.push(Saved { name, blend })
   name
+}
+
+// Puts back a deleted blend, and returns its name, which gets a number if it's been taken since.
+pub fn Shelf.restore(edit self, deleted: Saved) -> Text {
+  // It's only refused if it's there already, so it's never lost.
+  claim any saved in @blends { saved.blend == deleted.blend }
+  claim if succeeds {
+    @blends == old @blends + [Saved { name: result, blend: deleted.blend }]
+  }
+
+  claim if fails { identical(self, old self) }
+
+  if @name_of(deleted.blend) is some(other) { fail Refusal.already_saved(other) }
+  var name = deleted.name, number = 1
+  while @has_name(name) {
+    number += 1
+    ending = " ({number})"
+    name = deleted.name.first_chars(longest_name - ending.size) + ending
+  }
+
+  @blends.push(Saved { name, blend: deleted.blend })
+  name
+}
+
+fn Shelf.has_name(self, name: Str) -> Bool {
+  claim result or every saved in @blends { saved.name != name }
+
+  @blends.any(saved => are_alike(saved.name, name))
 }
 
 fn are_alike(a: Str, b: Str) -> Bool { a == b or unicode.name_key(a) == unicode.name_key(b) }

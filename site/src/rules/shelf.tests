@@ -16,6 +16,22 @@ test "a blend is only saved once" {
   expect shelf.add("Two", Blend.alone(:atlas)) == "Two"
 }
 
+test "a restored blend keeps its name if that's free, and otherwise gets the first free number" {
+  var shelf = Shelf()
+  expect shelf.restore(Saved { name: "One", blend: Blend.alone(:atlas) }) == "One"
+  expect shelf.restore(Saved { name: "ONE", blend: Blend.alone(:boreal) }) == "ONE (2)"
+  expect shelf.restore(Saved { name: "One", blend: Blend.alone(:cirrus) }) == "One (3)"
+  expect shelf.restore(Saved { name: "Two", blend: Blend.alone(:atlas) }) fails :already_saved(
+    "One"
+  )
+}
+
+test "a number doesn't make a restored name too long" {
+  var shelf = Shelf()
+  name = shelf.add("é".repeat(40), Blend.alone(:atlas))
+  expect shelf.restore(Saved { name, blend: Blend.alone(:elder) }) == "{"é".repeat(36)} (2)"
+}
+
 test "a saved blend whose shares have been tampered with isn't read" {
   text = json.encode(Saved { name: "One", blend: Blend.alone(:atlas) })
   expect json.try_decode<Saved>(text) is not none
