@@ -1,6 +1,8 @@
+import json
 import test_tabs { css, open_tab, role }
 import ./driving { add_elder, distant_shares, near_shares, save_as, shown_error }
 import ./focus { Topic }
+import ./plain_page { blend_of }
 
 with test_tabs
 
@@ -115,4 +117,46 @@ test "a slider can be dragged to its end and back with the mouse, and nudged wit
   expect near_shares(tab) == "80% 0% 0% 0% 20%"
   tab.press_in("Cirrus, near", "right")
   expect near_shares(tab) == "79% 0% 1% 0% 20%"
+}
+
+test "two drags of one slider are two steps for Undo" {
+  tab = open_tab("/")
+  width = tab.bounding_box("Elder, near").width
+  var left_at = List<Text>()
+  for fraction in [0.25, 0.8] {
+    tab.point_at("Elder, near", width * (fraction - 0.1), 12.0)
+    tab.pointer_down()
+    tab.point_at("Elder, near", width * fraction, 12.0)
+    tab.pointer_up()
+    left_at.push(near_shares(tab))
+  }
+
+  tab.click("Undo")
+  expect near_shares(tab) == left_at[0] and left_at[0] != left_at[1]
+  tab.click("Undo")
+  expect near_shares(tab) == "100% 0% 0% 0% 0%" and tab.is_disabled("Undo")
+}
+
+test "the keys make a new step for Undo each time that they come back to a slider" {
+  tab = open_tab("/")
+  for _ in 0..2 {
+    for _ in 0..3 { tab.press_in("Elder, near", "right") }
+    tab.press("tab")
+  }
+
+  tab.click("Undo")
+  expect near_shares(tab) == "97% 0% 0% 0% 3%"
+}
+
+// That's what a page hears when Back returns to it, if a link was opened in its tab meanwhile.
+test "a blend that was put on the sliders from outside is the one that they move" {
+  tab = open_tab("/")
+  tab.type("Elder, near", "20")
+  tab.store(:session, "draft", json.encode(blend_of([0, 50, 50, 0, 0], [20; 5])))
+  tab.type("Elder, near", "10")
+  expect near_shares(tab) == "0% 45% 45% 0% 10%"
+  tab.click("Undo")
+  expect near_shares(tab) == "0% 50% 50% 0% 0%"
+  tab.click("Undo")
+  expect near_shares(tab) == "80% 0% 0% 0% 20%"
 }
