@@ -1,7 +1,7 @@
 // Follows blends that have bias switches on, through every tab and every way that a blend travels.
 import json
 import test_tabs { BrowserTab, css, open_tab, role }
-import ./driving { distant_shares, near_shares, rows_of, save_as, shown_error, standings }
+import ./driving { on_the_sliders, rows_of, save_as, shown_error, standings, switched_on }
 import ./plain_page {
   advice, alone, blend_of, by_range, by_season, correlations, day_figures, degrees, error,
   leaderboard, mean, misses, real_rows, tuned, workings,
@@ -20,22 +20,6 @@ fn open_with(blend: Blend) -> BrowserTab {
   tab = open_tab("{address}")
   tab.click("Put it on the sliders")
   tab
-}
-
-fn switched_on(tab: BrowserTab) -> List<Model> {
-  Model.all.filter(model => tab.is_checked("Remove bias from {model.label}"))
-}
-
-// Reads the blend off the sliders and the switches.
-fn on_the_sliders(tab: BrowserTab) -> Blend {
-  shares = [near_shares(tab), distant_shares(tab)].map(text => {
-    text.replace("%", "")
-      .words()
-      .list()
-      .map(word => word.to_int() else panic("{word} isn't a share"))
-  })
-
-  blend_of(shares[0], shares[1], corrected: switched_on(tab))
 }
 
 test "a saved blend is ranked with its own corrections, whatever the switches say now" {

@@ -3,10 +3,29 @@
 // The figures that those tests expect weren't copied from the page. figures.tests works them out
 // from the year's raw numbers.
 import test_tabs { BrowserTab, css }
+import ./plain_page { blend_of }
+import ./rules/blend { Blend }
+import ./rules/models { Model }
 
 pub fn near_shares(tab: BrowserTab) -> Text { tab.texts(css(".share-near")).join(" ") }
 
 pub fn distant_shares(tab: BrowserTab) -> Text { tab.texts(css(".share-distant")).join(" ") }
+
+pub fn switched_on(tab: BrowserTab) -> List<Model> {
+  Model.all.filter(model => tab.is_checked("Remove bias from {model.label}"))
+}
+
+// Reads the blend off the sliders and the switches.
+pub fn on_the_sliders(tab: BrowserTab) -> Blend {
+  shares = [near_shares(tab), distant_shares(tab)].map(text => {
+    text.replace("%", "")
+      .words()
+      .list()
+      .map(word => word.to_int() else panic("{word} isn't a share"))
+  })
+
+  blend_of(shares[0], shares[1], corrected: switched_on(tab))
+}
 
 pub fn shown_error(tab: BrowserTab) -> Text { tab.texts(css("#error")).join(" ") }
 

@@ -1,0 +1,78 @@
+// Changes the draft in every way and in any order, beside a plain list of the blends before it.
+import json
+import test_tabs { BrowserTab, open_tab }
+import ./driving { on_the_sliders }
+import ./plain_page { tuned }
+
+with test_tabs
+
+// With so few sliders, the same one is often dragged twice.
+table Slider    | range: Range | model: Model {
+  near_elder    | :near        | :elder
+  near_atlas    | :near        | :atlas
+  distant_elder | :distant     | :elder
+}
+
+type Step = drag(Slider, via: Percent, to: Percent) | flip | share_equally | change_outside | undo
+type Steps = List<Step> where it.size <= 8
+
+// Returns whether the slider moved at all.
+fn drag(tab: BrowserTab, slider: Slider, stops: [Percent]) -> Bool {
+  label = "{slider.model.label}, {slider.range.name}"
+  var has_moved = false
+  tab.fire_event(label, "pointerdown")
+  for stop in stops {
+    if tab.value(label) == "{stop}" { continue }
+    tab.type(label, "{stop}")
+    has_moved = true
+  }
+
+  tab.fire_event(label, "pointerup")
+  has_moved
+}
+
+test "a drag starts from what's shown, and Undo goes back one change at a time" (steps: Steps) {
+  set_time_limit(3m)
+  tab = open_tab("/")
+  tab.click("Leaderboard")
+  var earlier = List<Blend>(), dragged_last: Slider? = none
+  for step in steps {
+    before = on_the_sliders(tab)
+    match step {
+      :drag(slider, via, to) => {
+        if not drag(tab, slider, [via, to]) { continue }
+        earlier.push(before)
+
+        // The same slider twice running goes by the proportions from before its first drag.
+        if dragged_last != slider {
+          expect on_the_sliders(tab) == before.moved(slider.range, slider.model, to)
+        }
+
+        dragged_last = slider
+        continue
+      }
+      :undo => {
+        wanted = earlier.pop() else continue
+        tab.click("Undo")
+        expect on_the_sliders(tab) == wanted
+        dragged_last = none
+        continue
+      }
+      :flip => tab.click("Remove bias from Dynamo")
+      :share_equally => tab.click("Equal shares")
+      :change_outside => tab.store(:session, "draft", json.encode(tuned))
+    }
+
+    if on_the_sliders(tab) != before {
+      earlier.push(before)
+      dragged_last = none
+    }
+  }
+
+  for wanted in reverse earlier {
+    tab.click("Undo")
+    expect on_the_sliders(tab) == wanted
+  }
+
+  expect tab.is_disabled("Undo")
+}
