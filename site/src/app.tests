@@ -1,6 +1,7 @@
-import json
 import test_tabs { css, open_tab, role }
-import ./driving { add_elder, distant_shares, near_shares, save_as, shown_error }
+import ./driving {
+  add_elder, change_draft_outside, distant_shares, near_shares, save_as, shown_error,
+}
 import ./focus { Topic }
 import ./plain_page { blend_of }
 
@@ -148,11 +149,10 @@ test "the keys make a new step for Undo each time that they come back to a slide
   expect near_shares(tab) == "97% 0% 0% 0% 3%"
 }
 
-// That's what a page hears when Back returns to it, if a link was opened in its tab meanwhile.
 test "a blend that was put on the sliders from outside is the one that they move" {
   tab = open_tab("/")
   tab.type("Elder, near", "20")
-  tab.store(:session, "draft", json.encode(blend_of([0, 50, 50, 0, 0], [20; 5])))
+  change_draft_outside(tab, blend_of([0, 50, 50, 0, 0], [20; 5]))
   tab.type("Elder, near", "10")
   expect near_shares(tab) == "0% 45% 45% 0% 10%"
   tab.click("Undo")

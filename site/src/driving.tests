@@ -2,6 +2,7 @@
 //
 // The figures that those tests expect weren't copied from the page. figures.tests works them out
 // from the year's raw numbers.
+import json
 import test_tabs { BrowserTab, css }
 import ./plain_page { blend_of }
 import ./rules/blend { Blend }
@@ -25,6 +26,14 @@ pub fn on_the_sliders(tab: BrowserTab) -> Blend {
   })
 
   blend_of(shares[0], shares[1], corrected: switched_on(tab))
+}
+
+// This is what a page finds when Back returns to it, if a link was opened in its tab meanwhile.
+// `store` doesn't announce a write to the tab's own storage, so the event makes the page look.
+pub fn change_draft_outside(tab: BrowserTab, blend: Blend) {
+  tab.store(:session, "draft", json.encode(blend))
+  tab.fire_event(css("main"), "storage")
+  expect on_the_sliders(tab) == blend
 }
 
 pub fn shown_error(tab: BrowserTab) -> Text { tab.texts(css("#error")).join(" ") }

@@ -1,7 +1,6 @@
 // Changes the draft in every way and in any order, beside a plain list of the blends before it.
-import json
 import test_tabs { BrowserTab, open_tab }
-import ./driving { on_the_sliders }
+import ./driving { change_draft_outside, on_the_sliders }
 import ./plain_page { tuned }
 
 with test_tabs
@@ -60,7 +59,7 @@ test "a drag starts from what's shown, and Undo goes back one change at a time" 
       }
       :flip => tab.click("Remove bias from Dynamo")
       :share_equally => tab.click("Equal shares")
-      :change_outside => tab.store(:session, "draft", json.encode(tuned))
+      :change_outside => change_draft_outside(tab, tuned)
     }
 
     if on_the_sliders(tab) != before {
