@@ -8,9 +8,17 @@ import ./rules/shares { Percent, Shares }
 
 // Each tab has its own draft, so that two blends can be compared side by side. It starts as the
 // best model alone, since the first lesson is that this can be beaten.
-live draft = storage.slot("draft", Blend.alone(:atlas), area: :session, shows_notice: false)
+live draft = storage.slot(
+  "draft",
+  Blend.alone(:atlas),
+  area: :session,
+  shows_notice: false,
+  on.outside_change: follow_draft(),
+)
 
-pub live blend = @draft.value
+// The draft can change under this page, as when Back returns to it after a link was opened in its
+// tab. So the blend is a var of its own, and such a change is loaded like any other.
+pub var blend = @draft.value
 pub live score = dataset.contest.score(:blend(@blend))
 
 // The slider that was moved last, and the shares from before it began to move. Every move starts
@@ -18,8 +26,18 @@ pub live score = dataset.contest.score(:blend(@blend))
 data Grip { range: Range, model: Model, before: Shares }
 var grip: Grip? = none
 
+// Whether that slider's next move is part of the same step for Undo.
+var is_mid_step = false
+
 var history = undo.History<Blend>.new()
 pub live can_undo = @history.can_undo()
+
+fn follow_draft() { load(@draft.value) }
+
+fn show(next: Blend) {
+  @blend = next
+  @draft.set(next)
+}
 
 fn held_shares(range: Range, model: Model) -> Shares? {
   held = try @grip
@@ -33,12 +51,15 @@ pub fn start_of_slide(range: Range, model: Model) -> Blend {
 
 pub fn slide(range: Range, model: Model, share: Percent) {
   start = start_of_slide(range, model)
-  if held_shares(range, model) is none {
-    @history.record(@blend)
-    @grip = Grip { range, model, before: start.shares(range) }
-  }
+  if held_shares(range, model) is none or not @is_mid_step { @history.record(@blend) }
+  @grip = Grip { range, model, before: start.shares(range) }
+  @is_mid_step = true
+  show(start.moved(range, model, share))
+}
 
-  @draft.set(start.moved(range, model, share))
+// Makes this slider's next move a new step for Undo.
+pub fn end_step(range: Range, model: Model) {
+  if held_shares(range, model) is not none { @is_mid_step = false }
 }
 
 // Puts a slider at `share`, as a step of its own for Undo.
@@ -50,7 +71,7 @@ pub fn load(next: Blend) {
   if next == @blend { return }
   @history.record(@blend)
   @grip = none
-  @draft.set(next)
+  show(next)
 }
 
 pub fn set_correction(model: Model, is_on: Bool) { load(@blend.with_correction(model, is_on)) }
@@ -61,5 +82,5 @@ pub fn go_back() {
   var earlier = copy @blend
   @history.undo(edit earlier)
   @grip = none
-  @draft.set(earlier)
+  show(earlier)
 }

@@ -84,6 +84,8 @@ view ShareSlider(model: Model, range: Range) {
       aria-valuetext="{@share}%"
       style.--filled="{@share}%"
       value={@share}
+      on.pointerdown={workbench.end_step(range, model)}
+      on.blur={workbench.end_step(range, model)}
       on.input={
         workbench.slide(range, model, value)
         focus.show_range(range)
