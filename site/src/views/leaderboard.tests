@@ -75,6 +75,14 @@ test "a save that's refused says why, until the name or the blend changes" {
   expect tab.texts(css("form p")) == ["Another blend has that name."]
 }
 
+test "a blend isn't said to be saved once it's been deleted" {
+  tab = open_with_one_saved()
+  save_as(tab, "A better name")
+  expect tab.texts(css("form p")) == ["This blend is already saved, as “Odd couple”."]
+  tab.click("Delete Odd couple")
+  expect tab.count(css("form p")) == 0 and tab.value("Name") == "A better name"
+}
+
 test "a blend may have a benchmark's name" {
   tab = open_tab("/")
   save_as(tab, "Plain average")
