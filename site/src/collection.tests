@@ -1,7 +1,7 @@
 // Saves, deletes and restores in any order, in two tabs, with the storage sometimes full.
 import json
 import test_tabs { BrowserTab, css, open_tab, role, wait }
-import ./driving { save_as }
+import ./driving { on_the_sliders, save_as }
 
 with test_tabs
 
@@ -25,12 +25,25 @@ const restore_button = "[data-kind] button:not([aria-label=Dismiss])"
 
 fn is_on_offer(tab: BrowserTab) -> Bool { tab.count(css(restore_button)) > 0 }
 
-test "a blend is only ever lost by deleting it and not asking for it back" (steps: Steps) {
+// Whatever the form says about the saved blends has to be true of them now.
+fn expect_true_complaints(tab: BrowserTab) {
+  blends = stored_blends(tab)
+  for complaint in tab.texts(css("form p")) {
+    if complaint.contains("already saved") {
+      shown = on_the_sliders(tab)
+      expect blends.any(saved => saved.blend == shown and complaint.contains("“{saved.name}”"))
+    } else if complaint.contains("has that name") {
+      expect blends.any(saved => saved.name == tab.value("Name"))
+    }
+  }
+}
+
+test "no blend is lost unless it's given up, and none is wrongly said to be saved" (steps: Steps) {
   set_time_limit(3m)
   (tab, other) = (open_tab("/"), open_tab("/"))
   save_pick(tab, :mine, 0)
   var deleted: Saved? = none, is_full = false
-  for step in [Step.delete(0)] + steps + [Step.restore] {
+  for step in [Step.delete(0)] + steps + [Step.restore, :delete(0)] {
     var kept = stored_blends(tab)
     match step {
       :save(name, pick) => save_pick(tab, name, pick)
@@ -57,5 +70,6 @@ test "a blend is only ever lost by deleting it and not asking for it back" (step
     wait(100ms)
     expect stored_blends(tab).starts_with(kept)
     expect is_on_offer(tab) == (deleted is not none)
+    expect_true_complaints(tab)
   }
 }
