@@ -1,16 +1,18 @@
 // Asks for a name, and saves a blend under it.
 import ../collection
 import ../rules/blend { Blend }
+import ../rules/shelf { Shelf }
+
+// A complaint is about one blend and the saved ones as they stood, so it goes when either changes.
+data Complaint { blend: Blend, shelf: Shelf, text: Text }
 
 pub view SaveForm(blend: Blend, on.saved, suggested_name: Str = "") {
   var name: Text = suggested_name
-
-  // A complaint is about one blend, so it goes when a slider moves.
-  var refused: (Blend, Text)? = none
+  var refused: Complaint? = none
 
   fn submit() {
     if collection.save(@name, blend) is some(problem) {
-      @refused = (blend, problem)
+      @refused = Complaint { blend, shelf: collection.shelf, text: problem }
     } else {
       @name = ""
       @refused = none
@@ -27,6 +29,10 @@ pub view SaveForm(blend: Blend, on.saved, suggested_name: Str = "") {
       on.input={@refused = none}
     />
     <button class="primary">"Save"</button>
-    if @refused is some((about, problem)) and about == blend { <p role="alert">{problem}</p> }
+    if @refused is some(complaint)
+        and complaint.blend == blend
+        and complaint.shelf == collection.shelf {
+      <p role="alert">{complaint.text}</p>
+    }
   </form>
 }
