@@ -65,6 +65,12 @@ pub table Evidence | label: Str {
 
 // Covers the days from the start of the bias's window to the day that's forecast.
 pub fn evidence_for(year: Year, day: Size, lead: Lead) -> List<(Int, Evidence)> {
+  spec start = max(0, day - lead - 27)
+  claim result.size == day - start + 1
+  claim every n, (at, kind) in result {
+    at == start + n and (kind == :arrived) == (arrived(year, at, day - lead) is not none)
+  }
+
   issued = Int(day) - lead
   first = max(0, issued - window_days + 1)
   List.filled_by(day - first + 1, n => (first + n, evidence_of(year, first + n, issued)))

@@ -35,6 +35,15 @@ pub fn Shelf.add(edit self, typed_name: Str, blend: Blend) -> Text {
   claim if succeeds { @blends == old @blends + [Saved { name: result, blend }] }
   claim if fails { identical(self, old self) }
 
+  // A new blend with a new name of 1 to 40 characters is always saved, under that name.
+  spec wanted = unicode.trim(typed_name)
+  spec is_new = every saved in old @blends {
+    saved.blend != blend and not are_alike(saved.name, wanted)
+  }
+
+  claim succeeds == (is_new and not wanted.is_empty() and wanted.char_count() <= 40)
+  claim if succeeds { result == wanted }
+
   name = unicode.trim(typed_name)
   if name.is_empty() { fail Refusal.no_name }
   if name.char_count() > longest_name { fail Refusal.long_name }

@@ -66,6 +66,7 @@ pub fn Worth.alone(self) -> Score { @stops[@stops.size - 1].score }
 
 // The stop with the lowest error. It's `now` unless another is really better.
 pub fn Worth.best(self) -> Stop {
+  claim result == @now or @stops.has(result)
   claim result.score.squares <= @now.score.squares
   claim every stop in @stops { result.score.squares <= stop.score.squares }
 
