@@ -2,7 +2,7 @@
 import ./rules/blend { Blend }
 import ./rules/briefing { plain_average }
 import ./rules/contest { Contest }
-import ./rules/models { Model, model_count }
+import ./rules/models { Model }
 import ./rules/weather { made_up_year }
 
 pub live year = made_up_year()
@@ -15,7 +15,7 @@ pub live persistence_score = @contest.score(:persistence)
 pub live model_scores = Model.all.map(model => @contest.score(:blend(Blend.alone(model))))
 
 pub live corrected_scores = Model.all.map(model => {
-  @contest.score(:blend(Blend { ..Blend.alone(model), removes_bias: [true; model_count] }))
+  @contest.score(:blend(Blend.alone(model).with_correction(model, true)))
 })
 
 pub live best_model =
