@@ -8,30 +8,19 @@ it has only been tried in Chromium.
     stet run --watch    # serves it at http://127.0.0.1:8080
     stet release        # writes the site to site/dist
 
-## Questions for the owner
-
-- **Should a model's "alone" error count only the days that it ran?** The mean of the others now
-  stands in for a missing model, so that it's scored on the same days as everyone. That flatters
-  Cirrus, which shows 2.17° where its own forecasts score 2.23°, and only Seasons says so.
-- **Should a blend of only missing models get the others' mean?** The brief's rule gives no answer
-  there. It makes a jump: 100% Cirrus scores 2.17°, and 99% Cirrus with 1% Elder scores 2.36°. With
-  all Cirrus, the blend "without" Elder also has some Elder on the days when Cirrus is missing.
-- **Should "Best share" try every percent?** It tries steps of 5%, and where the slider is. So the
-  first screen advises 25% Dynamo, though 28% is 0.002° better. Every percent is five times the work.
-- **Should work be harder to lose?** A deleted blend can be restored for ten seconds. An unsaved one
-  goes with its tab, a reload empties Undo, and there's no Redo. If the stored list is damaged, the
-  page says that nothing is saved, and the next save sets the old text aside as "blends.unread".
-
 ## Using it
 
 Slide each model's share, for near days (1 to 3 ahead) and distant ones (4 to 6), and choose whose
-recent bias to remove. The score is the root-mean-square error in °C. Five tabs take it apart:
+recent bias to remove. The score is the root-mean-square error in °C. Six tabs take it apart:
 
-- **Who earns a share** charts what each slider would do to the error, from end to end.
+- **Who earns a share** charts what each slider would do to the error, from end to end. The scale
+  closes in on the dips, so a curve may leave by the top, and its name then says where it ends.
 - **Shared mistakes** shows how each pair's misses go together, and what their best mix would gain.
 - **Seasons** ranks your blend among the models and the benchmarks in each season.
 - **Day by day** shows how any one forecast was put together, and what was known when it was issued.
 - **Leaderboard** ranks saved blends against the plain average and "tomorrow will be like today".
+  Saving a blend opens it at that blend's row.
+- **Fair test** fits a blend on the first months of the year, and ranks everyone on the days after.
 
 Saved blends stay in your browser, and each has a link for sending it to a classmate. Everyone gets
 the same year, which can be downloaded as CSV.
@@ -39,6 +28,33 @@ the same year, which can be downloaded as CSV.
 Undo takes back one drag, one run of key presses on a slider, or one other change. Restore brings
 back a deleted blend, as "Mine (2)" if its name has been taken since. If the browser has no room for
 it, Restore stays on offer.
+
+### The fair test
+
+- The student picks the last tuning month, from January to November, and it's June at first. The
+  cutoff is the evening of its last day.
+- A scored day is a tuning day if its reading had arrived by the cutoff, and a test day if its six
+  forecasts were all issued at the cutoff or later. The rest count for neither.
+- The fitted blend has the switches of the blend on the sliders. For near and distant days
+  separately, its shares are the multiples of 10% with the smallest exact sum of squared misses on
+  the tuning days. A tie goes to the most Atlas, then Boreal, Cirrus and Dynamo. Corrections go on
+  learning after the cutoff.
+- Only the tab's button changes a blend. It puts the fitted one on the sliders, as one step for Undo.
+- The ranking has everyone on the leaderboard, and always the fitted blend, which is listed first
+  among equals. Places go by the exact sum on the test days. Gain is against the plain average on
+  the same days, and a test day is won if its six squared misses add up to less than the average's.
+
+## Settled by the owner
+
+- A model's "alone" error is on the same days as everyone's, with the mean of the others standing in
+  where it's missing. So Cirrus shows 2.17°, though its own forecasts score 2.23°.
+- A blend of only missing models gets the mean of those that ran. That makes a jump: 100% Cirrus
+  scores 2.17°, and 99% Cirrus with 1% Elder scores 2.36°.
+- "Best share" tries steps of 5%, and where the slider is. A share in between may be a little better.
+- Restore, Undo and storage have these limits. A deleted blend can be restored for ten seconds. An
+  unsaved one goes with its tab, a reload empties Undo, and there's no Redo. If the stored list is
+  damaged, the page says that nothing is saved, and the next save sets the old text aside as
+  "blends.unread".
 
 ## The rules, and what's proved
 
@@ -104,9 +120,6 @@ check after each step that no blend has been lost.
 
 ## Where the brief is silent
 
-- If every model that has a share is missing, there's no proportion to go by, so those that ran
-  count equally. Otherwise a blend could sit out days that the others are scored on. This also
-  fills the gaps in a single model's score.
 - A day is scored if it has a reading and, at every lead, a forecast from some model and an earlier
   reading to repeat. That's 347 of the 365.
 - Forecasts are issued in the evening, after that day's high is normally reported. Some readings
@@ -116,7 +129,7 @@ check after each step that no blend has been lost.
   go on. One switch covers a model's near and distant days.
 - The plain average has equal shares and no corrections.
 - Places go by the exact sum of squared misses, and equal sums share a place.
-- Scores are in hindsight: a blend is tuned and judged on the same year.
+- Outside Fair test, scores are in hindsight: a blend is tuned and judged on the same year.
 
 ## The code
 
