@@ -16,6 +16,11 @@ test "the page opens with the best model alone, beside its rivals" {
   expect tab.is_visible("Best model, Atlas") and tab.has_text(css(".scoreboard"), "same 347 days")
 }
 
+test "the sliders say what stands in for a model that's alone and missing" {
+  expect open_tab("/")
+    .has_text(css(".mixer"), "“Alone” has the other models standing in on a model's missing days.")
+}
+
 test "giving the worst model a share lowers the error" {
   tab = open_tab("/")
   add_elder(tab)

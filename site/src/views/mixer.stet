@@ -31,7 +31,8 @@ pub view Mixer() {
     for model in Model.all { <Channel model={model}/> }
     <p class="note">
       "Bias is a model's mean miss over the last {window_days} days, as known when the forecast was "
-      "issued. When a model is missing, its share passes to the others in proportion."
+      "issued. When a model is missing, its share passes to the others in proportion. "
+      "“Alone” has the other models standing in on a model's missing days."
     </p>
     <SaveForm blend={workbench.blend} on.saved={celebrate()}/>
   </section>
