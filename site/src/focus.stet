@@ -1,4 +1,5 @@
 // Which part of the contest the panels are looking at.
+import ./rules/blend { Blend }
 import ./rules/models { Lead, Range, range_of }
 
 // The models' differences are plainest on distant days, so the page starts there.
@@ -16,6 +17,16 @@ pub table Topic | label: Str {
 pub var topic = Topic.worth
 
 pub fn show_topic(wanted: Topic) { @topic = wanted }
+
+// A blend that was just saved, until the leaderboard has turned to its row.
+pub var newcomer: Blend? = none
+
+pub fn show_saved(blend: Blend) {
+  @topic = :leaderboard
+  @newcomer = blend
+}
+
+pub fn forget_newcomer() { @newcomer = none }
 
 pub fn show_lead(wanted: Lead) { @lead = wanted }
 

@@ -16,6 +16,8 @@ select { width: auto }
 .place.first { background: #f5c542; color: #3d2c00 }
 
 .entrant { display: flex; align-items: center; gap: 0.6rem; overflow-wrap: anywhere }
+/* A row that's scrolled to has to clear the toast that says it was saved. */
+.entrant { scroll-margin-block: 2rem 12rem }
 small {
   display: block;
   font-size: 0.75rem;

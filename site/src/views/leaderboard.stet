@@ -4,6 +4,7 @@ import icons { Icon }
 import extra/data_table
 import ../collection
 import ../dataset
+import ../focus
 import ../rules/calendar { Season }
 import ../rules/contest { Scope }
 import ../rules/lineup { Rival, leaderboard_rivals, placings }
@@ -37,7 +38,11 @@ fn id_of(row: Row) -> Text {
   if row.rival is :saved(_) { "saved {row.name}" } else { row.name }
 }
 
+fn is_newcomer(rival: Rival) -> Bool { rival is :saved(saved) and saved.blend == focus.newcomer }
+
 pub view Leaderboard() {
+  // `table.show` would scroll to a page's first row, so the page is turned through this instead.
+  var query = data_table.Query {}
   live rows = rows_in(Scope { season: @season, range: @range })
   live columns = [
     data_table.column("name", "Blend", sortable: false, cell_class: "wrap"),
@@ -46,7 +51,19 @@ pub view Leaderboard() {
     data_table.column("gain", "Gain", sortable: false),
     data_table.actions_column("Actions", width: 140),
   ]
-  live table = data_table.table(@rows, id_of, @columns)
+  live table = data_table.table(@rows, id_of, @columns, query: @query, on.query: @query = value)
+
+  task show_newcomer {
+    restart on focus.newcomer
+
+    position = @rows.find_where(row => is_newcomer(row.rival)) else return
+    @query = @query.with_page(position / @query.page_size + 1)
+    Window.scroll_into_view("newcomer")
+
+    // The scroll waits for the next draw, and the row has to keep its id until then.
+    await next_draw()
+    focus.forget_newcomer()
+  }
 
   <header class="intro">
     <div>
@@ -89,7 +106,11 @@ pub view Leaderboard() {
 }
 
 view Name(rival: Rival, place: Int) {
-  <div class="entrant" class.current={is_on_sliders(rival)}>
+  <div
+    id={if is_newcomer(rival) { "newcomer" } else { none }}
+    class="entrant"
+    class.current={is_on_sliders(rival)}
+  >
     <span class="place" class.first={place == 1}>"{place}"</span>
     <div>
       <strong class="name">{rival.label()}</strong>

@@ -1,8 +1,8 @@
 import json
 import test_tabs { BrowserTab, css, open_tab, role, wait }
 import ../driving { add_elder, near_shares, save_as, shown_error, standings }
-import ../plain_page { blend_of, leaderboard, real_rows }
-import ../rules/shelf { Shelf }
+import ../plain_page { alone, blend_of, leaderboard, real_rows }
+import ../rules/shelf { Saved, Shelf }
 
 with test_tabs
 
@@ -181,4 +181,49 @@ test "a whole class's blends are ranked together, across the table's pages" {
   tab.click("Next page")
   expect first_page + standings(tab)
     == leaderboard(real_rows(), shelf.blends.map(saved => (saved.name, saved.blend)))
+}
+
+// Each of the thirty beats Atlas alone.
+fn open_with_thirty_saved() -> BrowserTab {
+  var shelf = Shelf()
+  for share in 1..=30 {
+    percents: List<Int> = [100 - share, 0, 0, 0, share]
+    _ = shelf.add("Student {share}", blend_of(percents, percents))
+  }
+
+  tab = open_tab("/")
+  tab.store(:local, "blends", json.encode(shelf))
+  tab
+}
+
+test "saving turns the leaderboard to the new row, and then lets its pages be turned" {
+  tab = open_with_thirty_saved()
+  save_as(tab, "Last")
+  expect standings(tab).has("32 Last 1.705° −15.8%")
+  tab.click("Previous page")
+  tab.type("Elder, near", "100")
+  expect standings(tab).size == 25
+  save_as(tab, "Worse still")
+  expect tab.texts(css(".name")).has("Worse still")
+  add_elder(tab)
+  save_as(tab, "Odd couple")
+  expect standings(tab)[0] == "1 Odd couple 1.451° +1.4%"
+}
+
+test "a blend that's saved from a link is shown too" {
+  tab = open_with_thirty_saved()
+  link: Href = "/?blend={json.encode(Saved { name: "Sent", blend: alone(:cirrus) })}"
+  tab.visit(link)
+  tab.click(css("dialog button", text: "Save"))
+  expect standings(tab).has("33 Sent 2.172° −47.5%")
+}
+
+test "the new row is scrolled into the window, on a laptop and on a phone" {
+  set_time_limit(2m)
+  tab = open_with_thirty_saved()
+  tab.resize(each(1280, 375), 700)
+  save_as(tab, "Last")
+  wait(1s)
+  row = tab.bounding_box(css(".leaderboard tr:has(.current)"))
+  expect row.y >= 0.0 and row.y + row.height <= 700.0
 }

@@ -39,7 +39,7 @@ pub view Mixer() {
 }
 
 fn celebrate() {
-  focus.show_topic(:leaderboard)
+  focus.show_saved(workbench.blend)
   toasts.show("Saved to the leaderboard.", kind: :success)
 }
 

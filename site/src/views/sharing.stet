@@ -58,7 +58,7 @@ view Offer(saved: Saved) {
     blend={saved.blend}
     suggested_name={saved.name}
     on.saved={
-      focus.show_topic(:leaderboard)
+      focus.show_saved(saved.blend)
       dismiss()
     }
   />
