@@ -14,7 +14,7 @@ Slide each model's share, for near days (1 to 3 ahead) and distant ones (4 to 6)
 recent bias to remove. The score is the root-mean-square error in °C. Six tabs take it apart:
 
 - **Who earns a share** charts what each slider would do to the error, from end to end. The scale
-  closes in on the dips, so a curve may leave by the top, and its name then says where it ends.
+  closes in on the dips, so a curve may run off the top.
 - **Shared mistakes** shows how each pair's misses go together, and what their best mix would gain.
 - **Seasons** ranks your blend among the models and the benchmarks in each season.
 - **Day by day** shows how any one forecast was put together, and what was known when it was issued.

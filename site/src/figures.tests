@@ -91,7 +91,8 @@ test "the figures of who earns a share" {
   curve =
     [alone(:atlas), odd_couple, alone(:elder)].map(it => error(within(rows, range: :distant), it))
   expect curve.map(it => it.to_fixed(4)) == ["2.0316", "1.7015", "3.6431"]
-  expect curve.map(it => along(it, 4.0, 1.5)) == ["78.73", "91.94", "14.28"]
+  expect curve.map(it => along(it, 1.9, 1.6)) == ["-43.88", "66.16", "-581.02"]
+  expect 1.54 < error(within(rows, range: :distant), tuned) < 1.55
 }
 
 test "the figures of shared mistakes" {

@@ -7,13 +7,12 @@ pub data Axis { low: F64, high: F64, ticks: List<Tick> = [] }
 // An axis of degrees that has room for all of `values`, and begins and ends on a tick.
 pub fn Axis.degrees(values: [F64]) -> Axis {
   (least, most) = (values.min() else 0.0, values.max() else 0.0)
-  step = [0.2, 0.5, 1.0, 2.0, 5.0].first_where(size => most - least <= 6.0 * size) else 10.0
+  step =
+    [0.05, 0.1, 0.2, 0.5, 1.0, 2.0, 5.0].first_where(size => most - least <= 6.0 * size) else 10.0
   first = (least / step).floor().to_int_clamped()
   last = max((most / step).ceil().to_int_clamped(), first + 1)
-  ticks = List.filled_by(
-    last - first + 1,
-    n => degree_tick(F64(first + n) * step, if step < 1.0 { 1 } else { 0 }),
-  )
+  places = if step < 0.1 { 2 } else if step < 1.0 { 1 } else { 0 }
+  ticks = List.filled_by(last - first + 1, n => degree_tick(F64(first + n) * step, places))
   Axis { low: F64(first) * step, high: F64(last) * step, ticks }
 }
 

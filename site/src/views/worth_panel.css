@@ -1,6 +1,7 @@
 #moral { min-height: 3.6em }
 
-.curves { --plot-end: 4.6rem; height: 15.5rem }
+.curves { --plot-end: 5.2rem; height: 15.5rem }
+.curves :global(.trace) { clip-path: inset(0 -1rem -1rem) }
 .curve-name { translate: 0.5rem -50%; color: var(--foreground) }
 
 .better {

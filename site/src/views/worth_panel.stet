@@ -33,7 +33,8 @@ pub view WorthPanel() {
   <Curves worths={@worths}/>
   <p class="note">
     "Each curve is your {focus.range.name} error as that model's slider goes from 0 to 100%. "
-    "The dots are where the sliders are now, and anything below the dashed line would be better."
+    "The dots are where the sliders are now, and anything below the dashed line would be better. "
+    "A curve marked ↑ runs off the top, and ends at its “Error alone”."
   </p>
   <Advice worths={@worths}/>
 }
@@ -50,6 +51,15 @@ fn moral(worst: Worth, range: Range) -> Text {
 
 fn point_of(stop: Stop) -> Point { Point { x: F64(stop.share), y: stop.score.error() } }
 
+// The lesson is in the dips, which a scale that reached the curves' far ends would flatten. So this
+// stops as far above the blend's error as the deepest dip is below it, or 0.15° if that's more.
+fn axis_around_dips(worths: [Worth]) -> Axis {
+  now = worths[0].now.score.error()
+  lowest = worths.map(worth => worth.best().score.error()).min() else now
+  highest = worths.flat_map(worth => worth.stops.map(stop => stop.score.error())).max() else now
+  Axis.degrees([lowest, min(highest, now + max(now - lowest, 0.15))])
+}
+
 view Curves(worths: [Worth]) {
   live frame = Frame {
     x: Axis {
@@ -57,11 +67,13 @@ view Curves(worths: [Worth]) {
       high: 100.0,
       ticks: [0, 25, 50, 75, 100].map(n => Tick { at: F64(n), label: "{n}%" }),
     },
-    y: Axis.degrees(worths.flat_map(worth => worth.stops.map(stop => stop.score.error()))),
+    y: axis_around_dips(worths),
   }
 
-  live label_heights =
-    spread(worths.map(worth => worth.alone().error()), 0.065 * (@frame.y.high - @frame.y.low))
+  live label_heights = spread(
+    worths.map(worth => min(worth.alone().error(), @frame.y.high)),
+    0.065 * (@frame.y.high - @frame.y.low),
+  )
   live error_now = worths[0].now.score.error()
 
   <Plot frame={@frame} label="The blend's error against each model's share" class="curves">
@@ -71,10 +83,15 @@ view Curves(worths: [Worth]) {
     </div>
     for i, worth in worths key worth.model {
       <div class="curve model-{worth.model.name}">
-        <Stroke path={@frame.line(worth.stops.map(stop => some(point_of(stop))))} width={2.5}/>
+        <Stroke
+          path={@frame.line(worth.stops.map(stop => some(point_of(stop))))}
+          width={2.5}
+          class="trace"
+        />
         <Stroke path={@frame.dots([point_of(worth.now)])} width={11.0} class="now"/>
         <Pin frame={@frame} at={Point { x: 100.0, y: @label_heights[i] }} class="curve-name">
           <ModelName model={worth.model}/>
+          if worth.alone().error() > @frame.y.high { " ↑" }
         </Pin>
       </div>
     }

@@ -1,5 +1,6 @@
 import test_tabs { css, open_tab }
-import ../driving { distant_shares, near_shares, rows_of }
+import ../driving { change_draft_outside, distant_shares, near_shares, rows_of }
+import ../plain_page { tuned }
 
 with test_tabs
 
@@ -20,10 +21,10 @@ test "a curve runs from the error without its model to the error of that model a
   tab = open_tab("/")
   tab.type("Elder, distant", "25")
 
-  // The axis runs from 1.5° at the bottom to 4°. The errors are 2.0316°, 1.7015° and 3.6431°.
+  // The axis runs from 1.6° at the bottom to 1.9°. The errors are 2.0316°, 1.7015° and 3.6431°.
   curve = tab.attribute(css(".curve.model-elder svg:not(.now) path"), "d") else ""
-  expect curve.starts_with("M0.00 78.73") and curve.contains("L100.00 14.2")
-  expect tab.attribute(css(".model-elder .now path"), "d") == "M25.00 91.94h0"
+  expect curve.starts_with("M0.00 -43.88") and curve.contains("L100.00 -581.02")
+  expect tab.attribute(css(".model-elder .now path"), "d") == "M25.00 66.16h0"
 }
 
 test "taking the advice gives the error that it promised, in that range alone" {
@@ -47,7 +48,19 @@ test "a slider that's pushed to 100 keeps its curve, and brings its range into v
 test "the shading for a better error reaches up to the blend's own" {
   tab = open_tab("/")
 
-  // The blend's 2.0316° is 21.3% of the way from 1.5° to 4°.
+  // The blend's 2.0316° is 54.0% of the way from 1.6° to 2.4°.
   filled = tab.bounding_box(css(".better")).height / tab.bounding_box(css(".curves")).height
-  expect filled.is_near(0.213, 0.005)
+  expect filled.is_near(0.540, 0.005)
+}
+
+test "the scale closes in on a good blend's dips, and widens for a poor blend" {
+  tab = open_tab("/")
+  change_draft_outside(tab, tuned)
+
+  // Its distant error is just under 1.55°.
+  expect tab.texts(css(".curves .y-tick")) == ["1.50°", "1.55°", "1.60°", "1.65°", "1.70°"]
+  expect tab.texts(css(".curve-name")).count(name => name.ends_with("↑")) == 5
+  tab.type("Elder, distant", "100")
+  expect tab.texts(css(".curves .y-tick")) == ["1.5°", "2.0°", "2.5°", "3.0°", "3.5°", "4.0°"]
+  expect tab.texts(css(".curve-name")) == ["Atlas", "Boreal", "Cirrus", "Dynamo", "Elder"]
 }
