@@ -9,7 +9,7 @@ import ./year { Temperature, Tenths, Year }
 part proofs/contest
 
 // One forecast that every entrant has to make, and the answer.
-pub data Trial { day: Size, season: Season, briefing: Briefing, high: Temperature }
+pub data Trial { day: Size, season: Season, briefing: Briefing, high: Temperature, days_late: Size }
 
 // A forecast that was too warm has a positive miss.
 pub fn Trial.miss(self, entrant: Entrant) -> Tenths { entrant.forecast(@briefing) - @high }
@@ -19,6 +19,7 @@ spec fn is_trial_in(year: Year, trial: Trial) -> Bool {
   is_scored(year, trial.day)
     and trial.season == season_on(trial.day)
     and trial.high == year.days[trial.day].reading?.high
+    and trial.days_late == year.days[trial.day].reading?.days_late
     and is_briefing_for(trial.briefing, year, trial.day, trial.briefing.lead)
 }
 
@@ -45,7 +46,13 @@ pub fn trials_on(year: Year, day: Size) -> List<Trial> {
   var trials = List<Trial>()
   for lead in 1..=longest_lead {
     briefing = briefing_for(year, day, lead) else return []
-    trials.push(Trial { day, season: season_of(day), briefing, high: reading.high })
+    trials.push(Trial {
+      day,
+      season: season_of(day),
+      briefing,
+      high: reading.high,
+      days_late: reading.days_late,
+    })
   }
 
   trials
@@ -82,22 +89,35 @@ pub fn Contest.new(year: Year) -> Contest {
   Contest { trials, year: proof_only(year) }
 }
 
+// A fair test splits the year on the evening of day `cutoff`. Days near that are on neither side.
+pub type Period = whole_year | tuning(cutoff: Int) | test(cutoff: Int)
+
+pub fn Period.covers(self, trial: Trial) -> Bool {
+  match self {
+    :whole_year => true
+    :tuning(cutoff) => trial.day + trial.days_late <= cutoff
+    :test(cutoff) => trial.day - longest_lead >= cutoff
+  }
+}
+
 // A part of the contest. A field that's none leaves nothing out.
-pub data Scope { season: Season? = none, range: Range? = none }
+pub data Scope { season: Season? = none, range: Range? = none, period: Period = :whole_year }
 
 pub fn Scope.covers(self, trial: Trial) -> Bool {
   claim result
-    == ((@season is none or @season == trial.season) and leads_in(@range).has(trial.briefing.lead))
+    == ((@season is none or @season == trial.season)
+      and leads_in(@range).has(trial.briefing.lead)
+      and @period.covers(trial))
 
   if @season is some(season) and season != trial.season { return false }
   if @range is some(range) and range != range_of(trial.briefing.lead) { return false }
-  true
+  @period.covers(trial)
 }
 
-pub fn Contest.day_count(self, season: Season? = none) -> Size {
-  claim result == days_scored(@year, season).size
+pub fn Contest.day_count(self, season: Season? = none, period: Period = :whole_year) -> Size {
+  claim result == days_scored(@year, Scope { season, period }).size
 
-  @trials.count(trial => trial.briefing.lead == 1 and Scope { season }.covers(trial))
+  @trials.count(trial => trial.briefing.lead == 1 and Scope { season, period }.covers(trial))
 }
 
 // `squares` is the sum of the squared misses. It's exact, so rounding never decides a place.

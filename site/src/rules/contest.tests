@@ -2,6 +2,7 @@ import ./blend { Blend }
 import ./briefing { plain_average }
 import ./fixtures { steady_year }
 import ./models { Model }
+import ./year { Reading }
 
 fn alone(model: Model) -> Entrant { :blend(Blend.alone(model)) }
 
@@ -35,6 +36,20 @@ test "a season is scored on its own days" {
   expect contest.day_count(season: :winter) == 53 and contest.day_count(season: :spring) == 10
   expect contest.score(alone(:atlas), scope: Scope { season: :winter }).error() == 1.0
   expect contest.score(alone(:atlas), scope: Scope { season: :spring }).error() == 3.0
+}
+
+test "a reading that arrives at the cutoff is for tuning, and a forecast issued then is tested" {
+  var year = steady_year(19, [0; 5])
+  year.days[7].reading = Reading { high: 100, days_late: 4 }
+  year.days[8].reading = Reading { high: 100, days_late: 2 }
+  year.days[17].reading = none
+  contest = Contest(year)
+  days = [Period.tuning(10), :test(10)].map(period => {
+    Set.of(contest.trials.filter(it => Scope { period }.covers(it)).map(it => it.day)).keys()
+  })
+
+  expect days[0] == [6, 8, 9, 10] and contest.day_count(period: :tuning(10)) == 4
+  expect days[1] == [16, 18] and contest.day_count(period: :test(10)) == 2
 }
 
 test "a blend can't sit out a hard day by backing a model that's missing" {

@@ -4,7 +4,7 @@
 import ./blend { Blend }
 import ./briefing { Entrant }
 import ./calendar { Season }
-import ./contest { Scope, Score }
+import ./contest { Period, Scope, Score }
 import ./lineup { Rival }
 import ./models { Lead, Model, Range }
 import ./shares { Shares }
@@ -122,13 +122,30 @@ pub spec fn season_on(day: Int) -> Season {
   if day < june { :spring } else if day < september { :summer } else { :autumn }
 }
 
-// Whether a day counts toward a season, or toward the whole year if that's none.
-pub spec fn counts_in(year: Year, season: Season?, day: Int) -> Bool {
-  is_scored(year, day) and (season is none or season == season_on(day))
+// A tuning day's reading had arrived by the cutoff. None of a test day's forecasts came before it.
+pub spec fn falls_in(year: Year, period: Period, day: Int) -> Bool {
+  match period {
+    :whole_year => true
+    :tuning(cutoff) => arrived(year, day, cutoff) is not none
+    :test(cutoff) => every lead in 1..=6 { day - lead >= cutoff }
+  }
 }
 
-pub spec fn days_scored(year: Year, season: Season?) -> List<Int> {
-  range_list(0, year.days.size).filter(day => counts_in(year, season, day))
+// Whether a day counts toward a scope. A season that's none leaves no day out.
+pub spec fn counts_in(year: Year, scope: Scope, day: Int) -> Bool {
+  is_scored(year, day)
+    and (scope.season is none or scope.season == season_on(day))
+    and falls_in(year, scope.period, day)
+}
+
+// No day is both, and no test day was even forecast before the last tuning day was over.
+pub proof fn tests_come_after_tuning(year: Year, cutoff: Int, tuning_day: Int, test_day: Int) {
+  require falls_in(year, :tuning(cutoff), tuning_day) and falls_in(year, :test(cutoff), test_day)
+  claim test_day - 6 >= tuning_day
+}
+
+pub spec fn days_scored(year: Year, scope: Scope) -> List<Int> {
+  range_list(0, year.days.size).filter(day => counts_in(year, scope, day))
 }
 
 pub spec fn leads_in(range: Range?) -> List<Lead> {
@@ -156,7 +173,7 @@ pub proof fn nobody_sits_out(year: Year, entrant: Entrant, day: Int, lead: Lead)
 
 // Whether this is the entrant's score, over each scored day of the scope at each of its leads.
 pub spec fn is_score_of(year: Year, entrant: Entrant, scope: Scope, score: Score) -> Bool {
-  (days, leads) = (days_scored(year, scope.season), leads_in(scope.range))
+  (days, leads) = (days_scored(year, scope), leads_in(scope.range))
   score.count == days.size * leads.size
     and score.squares == days.sum(day => leads.sum(lead => squared(year, entrant, day, lead)))
 }

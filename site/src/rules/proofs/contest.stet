@@ -26,10 +26,10 @@ spec fn has_each_day_up_to(end: Int, trials: [Trial], year: Year) -> Bool {
 
 // Whether `trials` has the right number of forecasts and of days, for the days before `end`.
 spec fn is_counted_up_to(end: Int, trials: [Trial], year: Year, scope: Scope) -> Bool {
-  days = range_list(0, end).count(day => counts_in(year, scope.season, day))
+  days = range_list(0, end).count(day => counts_in(year, scope, day))
   trials.count(trial => scope.covers(trial)) == days * leads_in(scope.range).size
     and trials.count(
-      trial => trial.briefing.lead == 1 and Scope { season: scope.season }.covers(trial)
+      trial => trial.briefing.lead == 1 and Scope { ..scope, range: none }.covers(trial)
     ) == days
 }
 
@@ -44,10 +44,10 @@ proof fn counts_go_on(day: Int, done: [Trial], more: [Trial], year: Year, scope:
 proof fn counts_of_day(day: Int, trials: [Trial], year: Year, scope: Scope) {
   require are_trials_on(year, day, trials)
   claim trials.count(trial => scope.covers(trial))
-    == if counts_in(year, scope.season, day) { leads_in(scope.range).size } else { 0 }
+    == if counts_in(year, scope, day) { leads_in(scope.range).size } else { 0 }
   claim trials.count(
-    trial => trial.briefing.lead == 1 and Scope { season: scope.season }.covers(trial)
-  ) == if counts_in(year, scope.season, day) { 1 } else { 0 }
+    trial => trial.briefing.lead == 1 and Scope { ..scope, range: none }.covers(trial)
+  ) == if counts_in(year, scope, day) { 1 } else { 0 }
 
   if is_scored(year, day) {
     prove trials == [trials[0], trials[1], trials[2], trials[3], trials[4], trials[5]]
@@ -67,7 +67,7 @@ spec fn is_summed_up_to(
 }
 
 spec fn squares_on(day: Int, year: Year, scope: Scope, entrant: Entrant) -> Int {
-  if not counts_in(year, scope.season, day) { return 0 }
+  if not counts_in(year, scope, day) { return 0 }
   leads_in(scope.range).sum(lead => squared(year, entrant, day, lead))
 }
 
@@ -103,7 +103,7 @@ proof fn sum_of_day(day: Int, trials: [Trial], year: Year, scope: Scope, entrant
     prove trials.sum(trial => if scope.covers(trial) { squared_miss(trial, entrant) } else { 0 })
         == squares_on(day, year, scope, entrant) by {
       cases scope.range
-      cases counts_in(year, scope.season, day)
+      cases counts_in(year, scope, day)
     }
   }
 }
@@ -123,7 +123,7 @@ proof fn totals_are_the_score(contest: Contest, entrant: Entrant, scope: Scope, 
   prove is_summed_up_to(year.days.size, contest.trials, year, scope, entrant)
   filter_sum(
     range_list(0, year.days.size),
-    day => counts_in(year, scope.season, day),
+    day => counts_in(year, scope, day),
     day => leads_in(scope.range).sum(lead => squared(year, entrant, day, lead)),
   )
 }
