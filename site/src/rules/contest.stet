@@ -129,7 +129,7 @@ pub fn Score.error(self) -> F64 { (F64(@squares) / F64(@count)).sqrt() / 10.0 }
 // How much smaller this error is than the other, in percent. It's negative if this one is larger.
 pub fn Score.gain_over(self, other: Score) -> F64 { 100.0 * (1.0 - @error() / other.error()) }
 
-fn squared_miss(trial: Trial, entrant: Entrant) -> Int {
+pub fn squared_miss(trial: Trial, entrant: Entrant) -> Int {
   spec too_warm = entrant.forecast(trial.briefing) - trial.high
   claim never panics
   claim result == too_warm * too_warm

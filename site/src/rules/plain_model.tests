@@ -4,6 +4,7 @@ import time
 import ./blend { Blend }
 import ./calendar { Season }
 import ./models { Range }
+import ./shares { Shares }
 import ./year { Year }
 
 // What was known about one day at one lead, and what happened. Models go by their position.
@@ -119,3 +120,28 @@ pub fn blend_squares(rows: [Row], blend: Blend) -> Int {
 }
 
 pub fn persistence_squares(rows: [Row]) -> Int { rows.sum(row => row.miss(row.latest).pow(2)) }
+
+pub fn tuning_rows(year: Year, rows: [Row], cutoff: Int) -> List<Row> {
+  known = Set.of(arrivals(year, cutoff).map(it => it.0))
+  rows.filter(row => known.has(row.day))
+}
+
+// Counts down through the first four shares, so the first of equals is the one that takes a tie.
+fn best_in_tens(rows: [Row], switches: [Bool; 5]) -> Shares {
+  var all = List<Shares>()
+  for n in reverse 0..11.pow(4) {
+    four: List<Int> = [n / 1331 * 10, n / 121 % 11 * 10, n / 11 % 11 * 10, n % 11 * 10]
+    if four.sum() <= 100 { all.push(Shares { percents: four + [100 - four.sum()] }) }
+  }
+
+  all.min_by(it => blend_squares(rows, Blend { near: it, distant: it, removes_bias: switches }))
+    else panic("there are no shares")
+}
+
+pub fn plain_fit(rows: [Row], switches: [Bool; 5]) -> Blend {
+  Blend {
+    near: best_in_tens(within(rows, range: :near), switches),
+    distant: best_in_tens(within(rows, range: :distant), switches),
+    removes_bias: switches,
+  }
+}

@@ -178,6 +178,53 @@ pub spec fn is_score_of(year: Year, entrant: Entrant, scope: Scope, score: Score
     and score.squares == days.sum(day => leads.sum(lead => squared(year, entrant, day, lead)))
 }
 
+pub spec fn is_in_tens(shares: Shares) -> Bool {
+  every percent in shares.percents { percent % 10 == 0 }
+}
+
+// The sum of the squared misses that these shares and switches give in one range of the tuning
+// days.
+pub spec fn tuning_squares(
+  year: Year,
+  cutoff: Int,
+  range: Range,
+  switches: [Bool; 5],
+  shares: Shares,
+) -> Int {
+  entrant = Entrant.blend(Blend { near: shares, distant: shares, removes_bias: switches })
+  days = days_scored(year, Scope { range, period: :tuning(cutoff) })
+  days.sum(day => leads_in(range).sum(lead => squared(year, entrant, day, lead)))
+}
+
+// A tie goes to the most Atlas, then Boreal, Cirrus and Dynamo.
+pub spec fn takes_a_tie(own: Shares, other: Shares) -> Bool {
+  (a, b) = (own.percents, other.percents)
+  (a[0], a[1], a[2], a[3]) >= (b[0], b[1], b[2], b[3])
+}
+
+pub spec fn is_best_in_tens(
+  year: Year,
+  cutoff: Int,
+  range: Range,
+  switches: [Bool; 5],
+  shares: Shares,
+) -> Bool {
+  own = tuning_squares(year, cutoff, range, switches, shares)
+  is_in_tens(shares) and every other: Shares {
+    theirs = tuning_squares(year, cutoff, range, switches, other)
+    if is_in_tens(other) {
+      own < theirs or (own == theirs and takes_a_tie(shares, other))
+    }
+  }
+}
+
+// Whether this is the fitted blend for the cutoff and the switches.
+pub spec fn is_fit(year: Year, cutoff: Int, switches: [Bool; 5], blend: Blend) -> Bool {
+  blend.removes_bias == switches
+    and is_best_in_tens(year, cutoff, :near, switches, blend.near)
+    and is_best_in_tens(year, cutoff, :distant, switches, blend.distant)
+}
+
 // A draft or a saved blend competes with all of its own settings. The benchmarks are uncorrected.
 pub spec fn entered_as(rival: Rival) -> Entrant {
   match rival {
