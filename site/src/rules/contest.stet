@@ -68,7 +68,12 @@ spec fn add_up(end: Int, trials: [Trial], year: Year) -> Bool {
 }
 
 // Only proofs can read `year`. It lets a score be stated in terms of the raw numbers.
-pub type Contest { pub readonly trials: List<Trial>, pub readonly year: ProofOnly<Year> }
+pub type Contest {
+  pub readonly trials: List<Trial>,
+  year_length: Size,
+  pub readonly year: ProofOnly<Year>,
+}
+  claim @year_length == @year.days.size
   claim every trial in @trials { is_trial_in(@year, trial) }
   claim add_up(@year.days.size, @trials, @year)
 
@@ -86,7 +91,7 @@ pub fn Contest.new(year: Year) -> Contest {
     trials.append(more)
   }
 
-  Contest { trials, year: proof_only(year) }
+  Contest { trials, year_length: year.days.size, year: proof_only(year) }
 }
 
 // A fair test splits the year on the evening of day `cutoff`. Days near that are on neither side.
@@ -153,6 +158,19 @@ pub fn Contest.score(self, entrant: Entrant, scope: Scope = Scope {}) -> Score {
 
   proof totals_are_the_score(self, entrant, scope, Score { count, squares })
   Score { count, squares }
+}
+
+// The sum of the squared misses on each day of the year, which is zero outside the scope.
+pub fn Contest.squares_by_day(self, entrant: Entrant, scope: Scope) -> List<Int> {
+  claim result.size == @year.days.size
+  claim every day, squares in result { squares == squares_on(day, @year, scope, entrant) }
+
+  var sums = List.filled(@year_length, 0)
+  for trial in @trials {
+    if scope.covers(trial) { sums[trial.day] += squared_miss(trial, entrant) }
+  }
+
+  sums
 }
 
 pub data Standing { place: Int, score: Score }

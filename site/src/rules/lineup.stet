@@ -6,13 +6,13 @@ import ./models { Model }
 import ./rulebook { entered_as, is_score_of }
 import ./shelf { Saved, Shelf }
 
-pub type Rival = draft(Blend) | saved(Saved) | average | persistence | model(Model)
+pub type Rival = draft(Blend) | saved(Saved) | fitted(Blend) | average | persistence | model(Model)
 
 pub fn Rival.entrant(self) -> Entrant {
   claim result == entered_as(self)
 
   match self {
-    :draft(blend) => :blend(blend)
+    :draft(blend) | :fitted(blend) => :blend(blend)
     :saved(saved) => :blend(saved.blend)
     :average => :blend(plain_average)
     :persistence => :persistence
@@ -24,6 +24,7 @@ pub fn Rival.label(self) -> Text {
   match self {
     :draft(_) => "Your blend"
     :saved(saved) => saved.name
+    :fitted(_) => "Fitted blend"
     :average => "Plain average"
     :persistence => "Tomorrow = today"
     :model(model) => model.label

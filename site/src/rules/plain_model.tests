@@ -126,6 +126,22 @@ pub fn tuning_rows(year: Year, rows: [Row], cutoff: Int) -> List<Row> {
   rows.filter(row => known.has(row.day))
 }
 
+pub fn test_rows(rows: [Row], cutoff: Int) -> List<Row> {
+  too_early = Set.of(rows.filter(row => row.day - row.lead < cutoff).map(row => row.day))
+  rows.filter(row => not too_early.has(row.day))
+}
+
+pub fn days_won_by(rows: [Row], forecast: fn(Row) -> Int?) -> Int {
+  var margins = Map<Int, Int>()
+  for row in rows {
+    ran = row.forecasts.filter_map(it => it)
+    average = rounded(ran.sum(), ran.size)
+    margins.get_or_insert(row.day, 0) += row.miss(average).pow(2) - row.miss(forecast(row)).pow(2)
+  }
+
+  margins.count((_, margin) => margin > 0)
+}
+
 // Counts down through the first four shares, so the first of equals is the one that takes a tie.
 fn best_in_tens(rows: [Row], switches: [Bool; 5]) -> Shares {
   var all = List<Shares>()

@@ -225,10 +225,17 @@ pub spec fn is_fit(year: Year, cutoff: Int, switches: [Bool; 5], blend: Blend) -
     and is_best_in_tens(year, cutoff, :distant, switches, blend.distant)
 }
 
-// A draft or a saved blend competes with all of its own settings. The benchmarks are uncorrected.
+// A test day is won if its six squared misses add up to strictly less than the plain average's.
+pub spec fn wins_on(year: Year, entrant: Entrant, cutoff: Int, day: Int) -> Bool {
+  counts_in(year, Scope { period: :test(cutoff) }, day)
+    and leads_in(none).sum(lead => squared(year, entrant, day, lead))
+      < leads_in(none).sum(lead => squared(year, entered_as(:average), day, lead))
+}
+
+// A blend competes with all of its own settings. The benchmarks are uncorrected.
 pub spec fn entered_as(rival: Rival) -> Entrant {
   match rival {
-    :draft(blend) => :blend(blend)
+    :draft(blend) | :fitted(blend) => :blend(blend)
     :saved(saved) => :blend(saved.blend)
     :persistence => :persistence
     :average => benchmark(Shares { percents: [20, 20, 20, 20, 20] })

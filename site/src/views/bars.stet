@@ -22,7 +22,7 @@ pub view Bars(bars: [Bar], longest: F64, ...ul) {
 
 fn tone_of(rival: Rival) -> HtmlName {
   match rival {
-    :draft(_) | :saved(_) => "tone-blend"
+    :draft(_) | :saved(_) | :fitted(_) => "tone-blend"
     :average => "tone-average"
     :persistence => "tone-persistence"
     :model(model) => "model-{model.name}"

@@ -127,6 +127,7 @@ fn remark(rival: Rival) -> Text {
   match rival {
     :draft(_) => "Not saved yet"
     :saved(saved) => if saved.blend == workbench.blend { "On the sliders" } else { "" }
+    :fitted(_) => "Fitted on the tuning days"
     :average | :persistence | :model(_) => "Benchmark"
   }
 }

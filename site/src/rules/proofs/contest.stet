@@ -66,7 +66,7 @@ spec fn is_summed_up_to(
     == range_list(0, end).sum(day => squares_on(day, year, scope, entrant))
 }
 
-spec fn squares_on(day: Int, year: Year, scope: Scope, entrant: Entrant) -> Int {
+pub spec fn squares_on(day: Int, year: Year, scope: Scope, entrant: Entrant) -> Int {
   if not counts_in(year, scope, day) { return 0 }
   leads_in(scope.range).sum(lead => squared(year, entrant, day, lead))
 }

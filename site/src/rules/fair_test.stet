@@ -1,0 +1,76 @@
+// The fair test, in which everyone is ranked on days that the fitted blend wasn't tuned on.
+import ./blend { Blend }
+import ./briefing { Entrant }
+import ./calendar { Month }
+import ./contest { Contest, Scope, Score }
+import ./lineup { Rival, leaderboard_rivals }
+import ./rulebook { entered_as, is_score_of, wins_on }
+import ./shelf { Shelf }
+
+// December would leave nothing to test on.
+pub const tuning_months: List<Month> = Month.all.filter(month => month != :december)
+
+pub fn cutoff_after(month: Month) -> Size { month.first + month.length - 1 }
+
+pub fn fair_rivals(fitted: Blend, shelf: Shelf, draft: Blend) -> List<Rival> {
+  claim result == [Rival.fitted(fitted)] + leaderboard_rivals(shelf, draft)
+
+  [Rival.fitted(fitted)] + leaderboard_rivals(shelf, draft)
+}
+
+// How one rival did on each side of the cutoff.
+pub data Outcome { rival: Rival, tuning: Score, test: Score, days_won: Size }
+
+pub fn Outcome.new(contest: Contest, rival: Rival, cutoff: Size) -> Outcome {
+  spec year = contest.year
+  claim result.rival == rival
+
+  // The year and the cutoff alone decide the days, so they're the same for every rival.
+  claim is_score_of(year, entered_as(rival), Scope { period: :tuning(cutoff) }, result.tuning)
+  claim is_score_of(year, entered_as(rival), Scope { period: :test(cutoff) }, result.test)
+  claim result.days_won
+    == range_list(0, year.days.size).count(day => wins_on(year, entered_as(rival), cutoff, day))
+
+  entrant = rival.entrant()
+  Outcome {
+    rival,
+    tuning: contest.score(entrant, scope: Scope { period: :tuning(cutoff) }),
+    test: contest.score(entrant, scope: Scope { period: :test(cutoff) }),
+    days_won: days_won(contest, entrant, cutoff),
+  }
+}
+
+fn days_won(contest: Contest, entrant: Entrant, cutoff: Size) -> Size {
+  claim result == range_list(0, contest.year.days.size)
+    .count(day => wins_on(contest.year, entrant, cutoff, day))
+
+  scope = Scope { period: :test(cutoff) }
+  own = contest.squares_by_day(entrant, scope)
+  average = contest.squares_by_day(Rival.average.entrant(), scope)
+  var won = 0
+  for day in 0..own.size {
+    if own[day] < average[day] { won += 1 }
+  }
+
+  won
+}
+
+pub data Ranked { place: Int, outcome: Outcome }
+
+// Orders the outcomes by the test days, best first. Those that tie stay in the order they were
+// given.
+pub fn ranked(outcomes: [Outcome]) -> List<Ranked> {
+  claim is_permutation(result.map(row => row.outcome), outcomes)
+  claim every i in 1..result.size {
+    result[i - 1].outcome.test.squares <= result[i].outcome.test.squares
+  }
+
+  claim every row in result {
+    row.place == 1 + outcomes.count(other => other.test.squares < row.outcome.test.squares)
+  }
+
+  outcomes.sorted_by(outcome => outcome.test.squares).map(outcome => Ranked {
+    place: 1 + outcomes.count(other => other.test.squares < outcome.test.squares),
+    outcome,
+  })
+}
