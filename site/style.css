@@ -24,6 +24,9 @@ html, body { background: var(--paper) }
 .tone-average { --tone: light-dark(#66708a, #98a2ba) }
 .tone-persistence { --tone: light-dark(#b4bbcb, #545d72) }
 .tone-observed { --tone: var(--foreground) }
+.tone-tuning { --tone: light-dark(#8490ab, #7d88a3) }
+.tone-neither { --tone: light-dark(#e0a514, #f5c542) }
+.tone-test { --tone: var(--blend) }
 
 .masthead, .desk { max-width: 88rem; margin-inline: auto; padding-inline: 1.25rem }
 

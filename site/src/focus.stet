@@ -12,6 +12,7 @@ pub table Topic | label: Str {
   seasons       | "Seasons"
   days          | "Day by day"
   leaderboard   | "Leaderboard"
+  fair_test     | "Fair test"
 }
 
 pub var topic = Topic.worth

@@ -119,10 +119,10 @@ pub fn Scope.covers(self, trial: Trial) -> Bool {
   @period.covers(trial)
 }
 
-pub fn Contest.day_count(self, season: Season? = none, period: Period = :whole_year) -> Size {
-  claim result == days_scored(@year, Scope { season, period }).size
+pub fn Contest.day_count(self, season: Season? = none) -> Size {
+  claim result == days_scored(@year, Scope { season }).size
 
-  @trials.count(trial => trial.briefing.lead == 1 and Scope { season, period }.covers(trial))
+  @trials.count(trial => trial.briefing.lead == 1 and Scope { season }.covers(trial))
 }
 
 // `squares` is the sum of the squared misses. It's exact, so rounding never decides a place.

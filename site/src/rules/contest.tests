@@ -48,8 +48,8 @@ test "a reading that arrives at the cutoff is for tuning, and a forecast issued 
     Set.of(contest.trials.filter(it => Scope { period }.covers(it)).map(it => it.day)).keys()
   })
 
-  expect days[0] == [6, 8, 9, 10] and contest.day_count(period: :tuning(10)) == 4
-  expect days[1] == [16, 18] and contest.day_count(period: :test(10)) == 2
+  expect days[0] == [6, 8, 9, 10]
+  expect days[1] == [16, 18]
 }
 
 test "a blend can't sit out a hard day by backing a model that's missing" {

@@ -2,15 +2,40 @@
 import ./blend { Blend }
 import ./briefing { Entrant }
 import ./calendar { Month }
-import ./contest { Contest, Scope, Score }
+import ./contest { Contest, Period, Scope, Score, Trial }
 import ./lineup { Rival, leaderboard_rivals }
-import ./rulebook { entered_as, is_score_of, wins_on }
+import ./rulebook { entered_as, falls_in, is_score_of, is_scored, wins_on }
 import ./shelf { Shelf }
 
 // December would leave nothing to test on.
 pub const tuning_months: List<Month> = Month.all.filter(month => month != :december)
 
 pub fn cutoff_after(month: Month) -> Size { month.first + month.length - 1 }
+
+pub table Side | label: Str {
+  tuning       | "tuning days"
+  neither      | "days for neither"
+  test         | "test days"
+}
+
+fn side_of(trial: Trial, cutoff: Size) -> Side {
+  if Period.tuning(cutoff).covers(trial) { return :tuning }
+  if Period.test(cutoff).covers(trial) { :test } else { :neither }
+}
+
+pub fn days_on(side: Side, contest: Contest, cutoff: Size) -> List<Size> {
+  claim every day: Size {
+    is_tuning = falls_in(contest.year, :tuning(cutoff), day)
+    is_test = falls_in(contest.year, :test(cutoff), day)
+    result.has(day)
+      == (is_scored(contest.year, day)
+        and (side == :tuning) == is_tuning
+        and (side == :test) == is_test)
+  }
+
+  Set.of(contest.trials.filter(trial => side_of(trial, cutoff) == side).map(trial => trial.day))
+    .keys()
+}
 
 pub fn fair_rivals(fitted: Blend, shelf: Shelf, draft: Blend) -> List<Rival> {
   claim result == [Rival.fitted(fitted)] + leaderboard_rivals(shelf, draft)

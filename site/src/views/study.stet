@@ -2,6 +2,7 @@
 import widgets/tabs
 import ../focus { Topic }
 import ./days_panel { DaysPanel }
+import ./fair_panel { FairPanel }
 import ./leaderboard { Leaderboard }
 import ./mistakes_panel { MistakesPanel }
 import ./seasons_panel { SeasonsPanel }
@@ -25,6 +26,7 @@ pub view Study() {
         :seasons => <SeasonsPanel/>
         :days => <DaysPanel/>
         :leaderboard => <Leaderboard/>
+        :fair_test => <FairPanel/>
       }
     </tabs.Panel>
   </section>
