@@ -1,4 +1,5 @@
 // The fair test, in which everyone is ranked on days that the fitted blend wasn't tuned on.
+import fields
 import ./blend { Blend }
 import ./briefing { Entrant }
 import ./calendar { Month }
@@ -81,6 +82,7 @@ fn days_won(contest: Contest, entrant: Entrant, cutoff: Size) -> Size {
 }
 
 pub data Ranked { place: Int, outcome: Outcome }
+pub Ranked is fields.Fields
 
 // Orders the outcomes by the test days, best first. Those that tie stay in the order they were
 // given.

@@ -34,8 +34,8 @@ fn rows_in(scope: Scope) -> List<Row> {
 }
 
 // A saved blend may have been given a benchmark's name.
-fn id_of(row: Row) -> Text {
-  if row.rival is :saved(_) { "saved {row.name}" } else { row.name }
+pub fn id_of(rival: Rival) -> Text {
+  if rival is :saved(saved) { "saved {saved.name}" } else { rival.label() }
 }
 
 fn is_newcomer(rival: Rival) -> Bool { rival is :saved(saved) and saved.blend == focus.newcomer }
@@ -51,7 +51,13 @@ pub view Leaderboard() {
     data_table.column("gain", "Gain", sortable: false),
     data_table.actions_column("Actions", width: 140),
   ]
-  live table = data_table.table(@rows, id_of, @columns, query: @query, on.query: @query = value)
+  live table = data_table.table(
+    @rows,
+    row => id_of(row.rival),
+    @columns,
+    query: @query,
+    on.query: @query = value,
+  )
 
   task show_newcomer {
     restart on focus.newcomer
@@ -105,7 +111,7 @@ pub view Leaderboard() {
   </p>
 }
 
-view Name(rival: Rival, place: Int) {
+pub view Name(rival: Rival, place: Int) {
   <div
     id={if is_newcomer(rival) { "newcomer" } else { none }}
     class="entrant"
