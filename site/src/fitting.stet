@@ -13,7 +13,7 @@ pub live cutoff = cutoff_after(@month)
 live switches = workbench.blend.removes_bias
 
 // Each month's fitted blend, in the order of `tuning_months`.
-live blends = fitted_blends(dataset.contest, @switches, tuning_months.map(cutoff_after))
+pub live blends = fitted_blends(dataset.contest, @switches, tuning_months.map(cutoff_after))
 pub live blend = @blends[Int(@month)]
 
 pub fn pick(wanted: Month) { @month = wanted }

@@ -4,25 +4,27 @@ pub data Point { x: F64, y: F64 }
 pub data Tick { at: F64, label: Text }
 pub data Axis { low: F64, high: F64, ticks: List<Tick> = [] }
 
-// An axis of degrees that has room for all of `values`, and begins and ends on a tick.
-pub fn Axis.degrees(values: [F64]) -> Axis {
+pub fn Axis.degrees(values: [F64]) -> Axis { Axis.covering(values, "°") }
+
+// An axis that has room for all of `values`, and begins and ends on a tick.
+pub fn Axis.covering(values: [F64], unit: Str) -> Axis {
   (least, most) = (values.min() else 0.0, values.max() else 0.0)
   step =
     [0.05, 0.1, 0.2, 0.5, 1.0, 2.0, 5.0].first_where(size => most - least <= 6.0 * size) else 10.0
   first = (least / step).floor().to_int_clamped()
   last = max((most / step).ceil().to_int_clamped(), first + 1)
   places = if step < 0.1 { 2 } else if step < 1.0 { 1 } else { 0 }
-  ticks = List.filled_by(last - first + 1, n => degree_tick(F64(first + n) * step, places))
+  ticks = List.filled_by(last - first + 1, n => tick_at(F64(first + n) * step, places, unit))
   Axis { low: F64(first) * step, high: F64(last) * step, ticks }
 }
 
 // `reach` is a whole number of degrees.
 pub fn Axis.around_zero(reach: F64) -> Axis {
-  Axis { low: -reach, high: reach, ticks: [-reach, 0.0, reach].map(at => degree_tick(at, 0)) }
+  Axis { low: -reach, high: reach, ticks: [-reach, 0.0, reach].map(at => tick_at(at, 0, "°")) }
 }
 
-fn degree_tick(at: F64, places: Int) -> Tick {
-  Tick { at, label: "{at.to_fixed(places).replace("-", "−")}°" }
+fn tick_at(at: F64, places: Int, unit: Str) -> Tick {
+  Tick { at, label: "{at.to_fixed(places).replace("-", "−")}{unit}" }
 }
 
 // How far along the axis a value is, from 0 to 100.

@@ -88,7 +88,7 @@ pub view MonthChart(entries: [Entry], day: Size, on.pick: Int) {
   </p>
 }
 
-view Band(frame: Frame, first: Int, length: Int, ...span) {
+pub view Band(frame: Frame, first: Int, length: Int, ...span) {
   live left = frame.x.percent(F64(first) - 0.5)
   live right = frame.x.percent(F64(first + length) - 0.5)
 

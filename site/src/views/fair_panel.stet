@@ -6,6 +6,7 @@ import ../rules/blend { Blend }
 import ../rules/fair_test { tuning_months }
 import ../rules/models { Model, Range }
 import ../workbench
+import ./fair_lesson { Lesson }
 import ./fair_ranking { FairRanking }
 import ./fair_split { SplitChart }
 
@@ -30,6 +31,10 @@ pub view FairPanel() {
   <section>
     <h3>"Ranked on the test days"</h3>
     <FairRanking/>
+  </section>
+  <section>
+    <h3>"Promised and delivered"</h3>
+    <Lesson/>
   </section>
 }
 

@@ -136,3 +136,26 @@ test "a blend tuned by hand can beat the fit, and the leaderboard is as it was" 
   expect standings(tab)[0] == "1 Hand 1.281° +13.0%"
   expect tab.is_visible("Everyone is ranked on the same 347 days.")
 }
+
+test "the chart has every month's gains, whichever is picked, and marks that one" {
+  tab = open_fair_test()
+  figures = rows_of(tab, ".by-month")
+  expect figures.size == 11
+  expect [figures[0], figures[4], figures[6]]
+    == ["January | +9.7% | −20.5%", "May | +4.6% | +3.0%", "July | +6.1% | +11.9%"]
+  pick(tab, "February")
+  expect rows_of(tab, ".by-month") == figures
+  expect tab.texts(css(".by-month [aria-current=true]")) == ["February"]
+  expect tab.texts(css("#lesson")) == [
+    "Tuned to the end of February, the fit promised a gain of +8.3% on the plain average, and delivered −25.1%.",
+  ]
+
+  // February is the second of eleven columns, and the axis runs down from 20% to −30%.
+  expect tab.texts(css(".gains .y-tick")) == ["−30%", "−20%", "−10%", "0%", "10%", "20%"]
+  for (side, gain) in [("tuning", 8.3), ("test", -25.1)] {
+    dot = tab.attribute(css(".gains .tone-{side} .now path"), "d") else ""
+    height = dot.strip_prefix("M13.64 ")?.strip_suffix("h0")?.to_float()
+      else panic("{dot} isn't in February")
+    expect (20.0 - height / 2.0).is_near(gain, 0.05)
+  }
+}
