@@ -4,7 +4,9 @@
 import ./rules/blend { Blend }
 import ./rules/calendar { Season }
 import ./rules/models { Model, Range }
-import ./rules/plain_model { Row, blend_squares, persistence_squares, scored_rows, within }
+import ./rules/plain_model {
+  Row, blend_squares, days_won_by, persistence_squares, scored_rows, within,
+}
 import ./rules/shares { Shares }
 import ./rules/weather { made_up_year }
 
@@ -62,6 +64,28 @@ pub fn leaderboard(rows: [Row], blends: [(Text, Blend)]) -> List<Text> {
     place = 1 + entered.count(other => other.1 < squares)
     "{place} {name} {own.to_fixed(3)}° {with_sign(gain(rows, own), 1)}%"
   })
+}
+
+// The fair test's rows, each as its place, name, two errors with their gains, and days won.
+pub fn fair_ranking(tuning: [Row], test: [Row], blends: [(Text, Blend)]) -> List<Text> {
+  var entered =
+    blends.map(((name, blend)) => { fair_row(tuning, test, name, row => row.blended(blend)) })
+
+  entered.push(fair_row(tuning, test, "Plain average", row => row.blended(average)))
+  entered.push(fair_row(tuning, test, "Tomorrow = today", row => row.latest))
+  entered.sorted_by(it => it.0).map(it => "{1 + entered.count(other => other.0 < it.0)} {it.1}")
+}
+
+// Returns the test days' sum of squares, and the row without its place.
+fn fair_row(tuning: [Row], test: [Row], name: Str, forecast: fn(Row) -> Int?) -> (Int, Text) {
+  var text: Text = name, squares = 0
+  for rows in [tuning, test] {
+    squares = rows.sum(row => row.miss(forecast(row)).pow(2))
+    own = root_mean(squares, rows.size)
+    text.add(" {own.to_fixed(3)}° {with_sign(gain(rows, own), 1)}%")
+  }
+
+  (squares, "{text} {days_won_by(test, forecast)}")
 }
 
 // Two models' misses in degrees, wherever both ran.

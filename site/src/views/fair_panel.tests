@@ -1,7 +1,12 @@
-// The figures here are the owner's, from the ticket that asked for this tab.
+// The figures that are written out here are the owner's, from the ticket that asked for this tab.
+import json
 import test_tabs { BrowserTab, css, open_tab }
 import ../driving { change_draft_outside, on_the_sliders, rows_of, save_as, shown_error, standings }
-import ../plain_page { alone, blend_of, tuned }
+import ../plain_page { alone, blend_of, fair_ranking, real_rows, tuned }
+import ../rules/models { Model }
+import ../rules/plain_model { plain_fit, test_rows, tuning_rows }
+import ../rules/shelf { Shelf }
+import ../rules/weather { made_up_year }
 
 with test_tabs
 
@@ -158,4 +163,48 @@ test "the chart has every month's gains, whichever is picked, and marks that one
       else panic("{dot} isn't in February")
     expect (20.0 - height / 2.0).is_near(gain, 0.05)
   }
+}
+
+test "a whole class is ranked as the plain version ranks it, across the table's pages" {
+  set_time_limit(2m)
+  var shelf = Shelf()
+  for share in 0..30 {
+    percents: List<Int> = [60 - share, 0, share, 25, 15]
+    _ = shelf.add("Student {share}", blend_of(percents, percents, corrected: [
+      :dynamo,
+      Model.all[share % 5],
+    ]))
+  }
+
+  tab = open_fair_test()
+  tab.store(:local, "blends", json.encode(shelf))
+  pick(tab, "January")
+  tab.click("Remove bias from Boreal")
+  tab.type("Boreal, distant", "35")
+  first_page = ranking(tab)
+  tab.click("Next page")
+
+  rows = real_rows()
+  tuning = tuning_rows(made_up_year(), rows, 30)
+  var entered = shelf.blends.map(saved => (saved.name, saved.blend))
+  entered.push(("Fitted blend", plain_fit(tuning, [false, true, false, false, false])))
+  entered.push(("Your blend", on_the_sliders(tab)))
+  expected = fair_ranking(tuning, test_rows(rows, 30), entered)
+  expect first_page + ranking(tab) == expected
+  fitted = expected.first_where(row => row.contains("Fitted")) else panic("it was entered")
+  expect tab.is_visible("The fitted blend has place {fitted.cut(' ').0} of 34.")
+}
+
+test "the keyboard can open the tab, pick a month and take the fit" {
+  set_time_limit(2m)
+  tab = open_tab("/")
+  tab.press_in("Who earns a share", "end")
+  tab.press_in("Last tuning month", "up")
+  expect tab.has_text(css("#lesson"), "end of May")
+
+  // The table of shares is a stop too, so that the keys can scroll it.
+  for _ in 0..2 { tab.press("tab") }
+  expect tab.is_focused("Put it on the sliders")
+  tab.press("enter")
+  expect tab.is_visible("It's on the sliders now.") and tab.is_focused("Put it on the sliders")
 }

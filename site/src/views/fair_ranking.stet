@@ -29,6 +29,11 @@ pub view FairRanking() {
   ]
   live table = data_table.table(@rows, row => id_of(row.outcome.rival), @columns)
 
+  // Its row may be on another page.
+  if @table.page_count > 1
+      and @rows.first_where(row => row.outcome.rival is :fitted(_)) is some(fitted) {
+    <p id="fitted-place">"The fitted blend has place {fitted.place} of {@rows.size}."</p>
+  }
   <data_table.Table
     table={@table}
     label="Ranking on the test days"
