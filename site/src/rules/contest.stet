@@ -2,7 +2,7 @@
 // before any blend is looked at, so no blend can gain or lose one.
 import ./briefing { Briefing, Entrant, briefing_for, forecast_is_by_the_book, is_briefing_for }
 import ./calendar { Season, season_of }
-import ./models { Range, longest_lead, range_of }
+import ./models { Lead, Range, longest_lead, range_of }
 import ./rulebook { counts_in, days_scored, is_score_of, is_scored, leads_in, season_on, squared }
 import ./year { Temperature, Tenths, Year }
 
@@ -166,7 +166,9 @@ pub fn Contest.squares_by_day(self, entrant: Entrant, scope: Scope) -> List<Int>
   claim every day, squares in result { squares == squares_on(day, @year, scope, entrant) }
 
   var sums = List.filled(@year_length, 0)
-  for trial in @trials {
+  for at, trial in @trials {
+    invariant every day, sum in sums { sum == total_on(day, @trials[..at], scope, entrant) }
+
     if scope.covers(trial) { sums[trial.day] += squared_miss(trial, entrant) }
   }
 

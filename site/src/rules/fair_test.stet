@@ -39,7 +39,9 @@ pub fn days_on(side: Side, contest: Contest, cutoff: Size) -> List<Size> {
 }
 
 pub fn fair_rivals(fitted: Blend, shelf: Shelf, draft: Blend) -> List<Rival> {
-  claim result == [Rival.fitted(fitted)] + leaderboard_rivals(shelf, draft)
+  spec listed = leaderboard_rivals(shelf, draft)
+  claim result.size == listed.size + 1 and result.has(:fitted(fitted))
+  claim every rival in listed { result.has(rival) }
 
   [Rival.fitted(fitted)] + leaderboard_rivals(shelf, draft)
 }

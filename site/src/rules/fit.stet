@@ -1,10 +1,13 @@
 // Fits a blend to the tuning days, by trying every way to share in tens.
 import ./blend { Blend }
 import ./briefing { Entrant }
-import ./contest { Contest, Scope, Trial, squared_miss }
+import ./contest { Contest, Scope, Trial, squared_miss, squares_add_up }
 import ./models { Range, model_count }
-import ./rulebook { is_best_in_tens, is_fit, is_in_tens }
+import ./rulebook { is_best_in_tens, is_fit, is_in_tens, tuning_squares }
 import ./shares { Shares }
+import ./year { Year }
+
+part proofs/fit
 
 // Returns the fitted blend for each cutoff. They're done together, since each one's tuning days
 // include the last one's, and so no day has to be scored twice.
@@ -43,11 +46,30 @@ fn best_shares(
 
   var candidates = shares_in_tens().map(shares => Candidate { shares, squares: 0 })
   var winners = List<Shares>(), earlier = -1
-  for cutoff in cutoffs {
-    fresh = contest.trials.filter(
-      trial => tuning(range, cutoff).covers(trial) and not tuning(range, earlier).covers(trial)
-    )
+  prove every shares: Shares {
+    tuning_squares(contest.year, -1, range, switches, shares) == 0
+  } by {
+    nothing_is_known_at_first(contest.year, range, switches, shares)
+  }
+
+  for at, cutoff in cutoffs {
+    invariant earlier == if at == 0 { -1 } else { cutoffs[at - 1] }
+    invariant are_scored_to(earlier, candidates, contest.year, range, switches)
+    invariant every i, shares in winners {
+      is_best_in_tens(contest.year, cutoffs[i], range, switches, shares)
+    }
+
+    fresh = contest.trials.filter(trial => is_fresh(trial, range, earlier, cutoff))
+    prove every candidate in candidates {
+      entrant = entrant_with(candidate.shares, switches)
+      candidate.squares + fresh.sum(trial => squared_miss(trial, entrant))
+        == tuning_squares(contest.year, cutoff, range, switches, candidate.shares)
+    } by {
+      fresh_trials_add_on(contest, range, switches, candidate.shares, earlier, cutoff)
+    }
+
     candidates = candidates.map(candidate => candidate.after(fresh, switches))
+    prove are_scored_to(cutoff, candidates, contest.year, range, switches)
     winners.push(winner(candidates).shares)
     earlier = cutoff
   }
@@ -57,9 +79,18 @@ fn best_shares(
 
 fn tuning(range: Range, cutoff: Int) -> Scope { Scope { range, period: :tuning(cutoff) } }
 
-// The trials are all of one range, so both ranges can have the candidate's shares.
+// Whether moving the cutoff on from `earlier` adds this trial to those for tuning.
+fn is_fresh(trial: Trial, range: Range, earlier: Int, cutoff: Int) -> Bool {
+  tuning(range, cutoff).covers(trial) and not tuning(range, earlier).covers(trial)
+}
+
+// Only one range is scored at a time, so both can have the shares.
+fn entrant_with(shares: Shares, switches: [Bool; model_count]) -> Entrant {
+  :blend(Blend { near: shares, distant: shares, removes_bias: switches })
+}
+
 fn Candidate.after(self, trials: [Trial], switches: [Bool; model_count]) -> Candidate {
-  entrant = Entrant.blend(Blend { near: @shares, distant: @shares, removes_bias: switches })
+  entrant = entrant_with(@shares, switches)
   Candidate {
     shares: @shares,
     squares: @squares + trials.sum(trial => squared_miss(trial, entrant)),
@@ -78,9 +109,17 @@ fn shares_in_tens() -> List<Shares> {
 
   var all = List<Shares>()
   for a in 0..=10 {
+    invariant has_those_before(all, a, 0, 0, 0)
+
     for b in 0..=10 - a {
+      invariant has_those_before(all, a, b, 0, 0)
+
       for c in 0..=10 - a - b {
+        invariant has_those_before(all, a, b, c, 0)
+
         for d in 0..=10 - a - b - c {
+          invariant has_those_before(all, a, b, c, d)
+
           all.push(Shares {
             percents: [10 * a, 10 * b, 10 * c, 10 * d, 100 - 10 * (a + b + c + d)],
           })

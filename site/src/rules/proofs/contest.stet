@@ -54,7 +54,7 @@ proof fn counts_of_day(day: Int, trials: [Trial], year: Year, scope: Scope) {
   }
 }
 
-// Whether `trials` has the right sum of squared misses, for the days before `end`.
+// Whether `trials` has the right sum of squared misses for the days before `end`, and for each one.
 spec fn is_summed_up_to(
   end: Int,
   trials: [Trial],
@@ -63,7 +63,19 @@ spec fn is_summed_up_to(
   entrant: Entrant,
 ) -> Bool {
   trials.sum(trial => if scope.covers(trial) { squared_miss(trial, entrant) } else { 0 })
-    == range_list(0, end).sum(day => squares_on(day, year, scope, entrant))
+      == range_list(0, end).sum(day => squares_on(day, year, scope, entrant))
+    and every day: Size {
+      total_on(day, trials, scope, entrant)
+        == if day < end { squares_on(day, year, scope, entrant) } else { 0 }
+    }
+}
+
+spec fn total_on(day: Int, trials: [Trial], scope: Scope, entrant: Entrant) -> Int {
+  trials.sum(trial => if trial.day == day and scope.covers(trial) {
+    squared_miss(trial, entrant)
+  } else {
+    0
+  })
 }
 
 pub spec fn squares_on(day: Int, year: Year, scope: Scope, entrant: Entrant) -> Int {
@@ -85,6 +97,15 @@ proof fn sums_go_on(
   claim is_summed_up_to(day + 1, done + more, year, scope, entrant)
 
   sum_of_day(day, more, year, scope, entrant)
+  prove every other: Size {
+    total_on(other, more, scope, entrant)
+      == if other == day { squares_on(day, year, scope, entrant) } else { 0 }
+  }
+
+  prove every other: Size {
+    total_on(other, done + more, scope, entrant)
+      == total_on(other, done, scope, entrant) + total_on(other, more, scope, entrant)
+  }
 }
 
 proof fn sum_of_day(day: Int, trials: [Trial], year: Year, scope: Scope, entrant: Entrant) {
@@ -92,20 +113,45 @@ proof fn sum_of_day(day: Int, trials: [Trial], year: Year, scope: Scope, entrant
   claim trials.sum(trial => if scope.covers(trial) { squared_miss(trial, entrant) } else { 0 })
     == squares_on(day, year, scope, entrant)
 
-  if is_scored(year, day) {
+  if counts_in(year, scope, day) {
     prove every i, trial in trials {
       squared_miss(trial, entrant) == squared(year, entrant, day, i + 1)
     } by {
       forecast_is_by_the_book(entrant, trial.briefing, year, day, i + 1)
     }
 
-    prove trials == [trials[0], trials[1], trials[2], trials[3], trials[4], trials[5]]
-    prove trials.sum(trial => if scope.covers(trial) { squared_miss(trial, entrant) } else { 0 })
-        == squares_on(day, year, scope, entrant) by {
-      cases scope.range
-      cases counts_in(year, scope, day)
-    }
+    sum_of_six(
+      trials,
+      scope.range,
+      trial => if scope.covers(trial) { squared_miss(trial, entrant) } else { 0 },
+      lead => squared(year, entrant, day, lead),
+    )
+  } else {
+    prove every trial in trials { not scope.covers(trial) }
   }
+}
+
+proof fn sum_of_six(
+  trials: [Trial],
+  range: Range?,
+  of_trial: fn(Trial) -> Int,
+  of_lead: fn(Lead) -> Int,
+) {
+  require trials.size == 6
+  require every i, trial in trials {
+    of_trial(trial) == if leads_in(range).has(i + 1) { of_lead(i + 1) } else { 0 }
+  }
+
+  claim trials.sum(of_trial) == leads_in(range).sum(of_lead)
+
+  prove trials == [trials[0], trials[1], trials[2], trials[3], trials[4], trials[5]]
+
+  near = of_trial(trials[0]) + of_trial(trials[1]) + of_trial(trials[2])
+  distant = of_trial(trials[3]) + of_trial(trials[4]) + of_trial(trials[5])
+  prove trials.sum(of_trial) == near + distant
+  prove near == if range == Range.distant { 0 } else { of_lead(1) + of_lead(2) + of_lead(3) }
+  prove distant == if range == Range.near { 0 } else { of_lead(4) + of_lead(5) + of_lead(6) }
+  prove leads_in(range).sum(of_lead) == near + distant by { cases range }
 }
 
 proof fn totals_are_the_score(contest: Contest, entrant: Entrant, scope: Scope, score: Score) {
@@ -120,6 +166,19 @@ proof fn totals_are_the_score(contest: Contest, entrant: Entrant, scope: Scope, 
 
   year = contest.year
   prove is_counted_up_to(year.days.size, contest.trials, year, scope)
+  squares_add_up(contest, entrant, scope)
+}
+
+pub proof fn squares_add_up(contest: Contest, entrant: Entrant, scope: Scope) {
+  spec year = contest.year
+  claim contest.trials.sum(trial => if scope.covers(trial) {
+    squared_miss(trial, entrant)
+  } else {
+    0
+  })
+    == days_scored(year, scope)
+      .sum(day => leads_in(scope.range).sum(lead => squared(year, entrant, day, lead)))
+
   prove is_summed_up_to(year.days.size, contest.trials, year, scope, entrant)
   filter_sum(
     range_list(0, year.days.size),
