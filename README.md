@@ -92,6 +92,17 @@ blend, or the whole list, reads back from its JSON unchanged. A new blend with a
 characters is always added to the list, and a restored blend always ends up on it. Neither replaces
 or changes another.
 
+**No other shares in tens, with the same switches, do better on the tuning days.** That's proved for
+near days, distant days and both together, and so is the order in which ties are settled.
+
+**Nothing that was reported or issued after the cutoff can change the fitted shares.** It's proved
+that two years get the same fitted blend if they looked alike on every evening up to the cutoff.
+
+**Everyone has the same tuning days and the same test days, and no day is both.** It's proved that
+the year and the cutoff alone decide each day's side, and that no test day was forecast before the
+last tuning day's evening. Each row's two scores and its days won are those that its own settings
+give on those days, and its place goes by the test sum. Nobody on the leaderboard is left out.
+
 ### Where the proofs stop
 
 - They cover the functions in site/src/rules. That each button and tab passes them the right blend,
@@ -101,7 +112,9 @@ or changes another.
   only tested, as are the correlations, the arrows, the CSV and the made-up year itself.
 - On Day by day, it's proved which days are marked as scored, what each day's forecast is made from,
   and which readings count as having arrived. The rest of that tab is only tested.
-- They're about calls that return. Working out one forecast's miss and moving a slider are proved
+- On Fair test, the proofs start from a cutoff. That it's the last day of the chosen month is only
+  tested, as are the three counts, the dates, the chart, and that the tab ranks every listed rival.
+ that return. Working out one forecast's miss and moving a slider are proved
   not to panic, and the rest isn't.
 - Shares that come from a link or from storage are checked as they're read, and refused unless they
   add up to 100.
@@ -110,8 +123,9 @@ or changes another.
 
 rules/plain_model.tests is a slow, plain version of the scoring. Rankings are compared with it in
 every season and range, on generated years that are full of gaps. corrections.tests follows blends
-that have switches on through saving, loading and links, and compares all five tabs with the plain
-version. figures.tests uses it to work out the figures that the other page tests expect.
+that have switches on through saving, loading and links, and compares the first five tabs with the
+plain version. figures.tests uses it to work out the figures that their other page tests expect. Fair
+test is compared with the owner's figures, and with the plain version, which has its own search.
 workbench.tests and collection.tests draw runs of drags, Undos, saves, deletes and restores, and
 check after each step that no blend has been lost.
 
