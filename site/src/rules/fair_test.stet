@@ -75,6 +75,10 @@ fn days_won(contest: Contest, entrant: Entrant, cutoff: Size) -> Size {
   scope = Scope { period: :test(cutoff) }
   own = contest.squares_by_day(entrant, scope)
   average = contest.squares_by_day(Rival.average.entrant(), scope)
+  prove every day in 0..own.size {
+    (own[day] < average[day]) == wins_on(contest.year, entrant, cutoff, day)
+  }
+
   var won = 0
   for day in 0..own.size {
     if own[day] < average[day] { won += 1 }

@@ -101,11 +101,6 @@ proof fn sums_go_on(
     total_on(other, more, scope, entrant)
       == if other == day { squares_on(day, year, scope, entrant) } else { 0 }
   }
-
-  prove every other: Size {
-    total_on(other, done + more, scope, entrant)
-      == total_on(other, done, scope, entrant) + total_on(other, more, scope, entrant)
-  }
 }
 
 proof fn sum_of_day(day: Int, trials: [Trial], year: Year, scope: Scope, entrant: Entrant) {
@@ -126,8 +121,6 @@ proof fn sum_of_day(day: Int, trials: [Trial], year: Year, scope: Scope, entrant
       trial => if scope.covers(trial) { squared_miss(trial, entrant) } else { 0 },
       lead => squared(year, entrant, day, lead),
     )
-  } else {
-    prove every trial in trials { not scope.covers(trial) }
   }
 }
 
@@ -164,8 +157,6 @@ proof fn totals_are_the_score(contest: Contest, entrant: Entrant, scope: Scope, 
 
   claim is_score_of(contest.year, entrant, scope, score)
 
-  year = contest.year
-  prove is_counted_up_to(year.days.size, contest.trials, year, scope)
   squares_add_up(contest, entrant, scope)
 }
 
@@ -180,9 +171,4 @@ pub proof fn squares_add_up(contest: Contest, entrant: Entrant, scope: Scope) {
       .sum(day => leads_in(scope.range).sum(lead => squared(year, entrant, day, lead)))
 
   prove is_summed_up_to(year.days.size, contest.trials, year, scope, entrant)
-  filter_sum(
-    range_list(0, year.days.size),
-    day => counts_in(year, scope, day),
-    day => leads_in(scope.range).sum(lead => squared(year, entrant, day, lead)),
-  )
 }

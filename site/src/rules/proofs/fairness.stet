@@ -39,7 +39,6 @@ proof fn day_alike(a: Year, b: Year, cutoff: Int, range: Range, entrant: Entrant
       == leads_in(range).sum(lead => squared(b, entrant, day, lead))
   }
 
-  prove look_alike(a, b, cutoff)
   prove arrived(a, day, cutoff) == arrived(b, day, cutoff)
   if arrived(a, day, cutoff) is not none {
     prove every lead: Lead {
