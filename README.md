@@ -147,10 +147,11 @@ check after each step that no blend has been lost.
 
 ## The code
 
-site/src/rules has no vars or views. The page's state is in dataset, workbench, collection and
-focus, beside app.stet, and site/src/views draws it. Changing the recipes or the seed in
+site/src/rules has no vars or views. The page's state is in dataset, workbench, collection, fitting
+and focus, beside app.stet, and site/src/views draws it. Changing the recipes or the seed in
 rules/weather.stet changes every score. figures.tests then fails with the new figures, which go into
-the page tests too, and the hints would need another look.
+the page tests too, and the hints would need another look. Fair test's figures are the owner's, and
+would have to be worked out again with the plain version.
 
 The page uses Stet's look, icons, tabs, dialog, toasts, tooltips, data_table and undo. The
 correlation matrix isn't a data_table, since it's a triangle of buttons with no rows to sort or
