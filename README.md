@@ -114,8 +114,8 @@ give on those days, and its place goes by the test sum. Nobody on the leaderboar
   and which readings count as having arrived. The rest of that tab is only tested.
 - On Fair test, the proofs start from a cutoff. That it's the last day of the chosen month is only
   tested, as are the three counts, the dates, the chart, and that the tab ranks every listed rival.
- that return. Working out one forecast's miss and moving a slider are proved
-  not to panic, and the rest isn't.
+- The proofs are about calls that return. Working out one forecast's miss and moving a slider are
+  proved not to panic, and the rest isn't.
 - Shares that come from a link or from storage are checked as they're read, and refused unless they
   add up to 100.
 
