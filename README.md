@@ -29,6 +29,29 @@ Undo takes back one drag, one run of key presses on a slider, or one other chang
 back a deleted blend, as "Mine (2)" if its name has been taken since. If the browser has no room for
 it, Restore stays on offer.
 
+### Locks
+
+Each slider has a lock, which is off at first. A share never changes while its lock is on, and
+locking or unlocking changes no share and no blend's score.
+
+- A locked slider doesn't move. When another one moves, the unlocked shares of that range divide
+  what's left in the proportions that they had, or equally if they all had nothing.
+- Undo, Equal shares and loading a blend set the same shares whatever is locked. They release each
+  lock whose share they change, and leave the others on.
+- A lock is no part of a blend. It isn't saved or sent in a link, it isn't a step for Undo, and a
+  reload releases it.
+
+The ticket left these open, and the owner hasn't settled them:
+
+- A slider stops at what the locked shares leave, and the only unlocked slider of a range can't move.
+  Pushing against that limit isn't a step for Undo.
+- "Who earns a share" goes by the locks, since it shows what the sliders would do. A curve ends where
+  its slider stops, and "Best share" tries that end too. A share that can't move is only a dot. "Use"
+  moves a slider, so it releases no lock. "Error alone" and "Errs like the rest" take no account of
+  locks.
+- Sliding out and back loses nothing. But if a lock is changed on the way, so that the slide so far
+  would have come out differently, the slider goes on from the shares that are shown.
+
 ### The fair test
 
 - The student picks the last tuning month, from January to November, and it's June at first. The
