@@ -2,7 +2,7 @@
 import json { Json }
 import ./models { Model, Range, model_count }
 import ./rounding { nearest }
-import ./shares { Percent, Shares }
+import ./shares { Locks, Percent, Shares, no_locks }
 import ./year { Difference, Temperature, Tenths }
 
 // Everything that a student chooses.
@@ -33,13 +33,21 @@ pub fn Blend.with_shares(self, range: Range, shares: Shares) -> Blend {
   }
 }
 
-// The blend after one slider has moved. The other range and the switches stay as they were.
-pub fn Blend.moved(self, range: Range, model: Model, share: Percent) -> Blend {
+// The blend after one slider has moved, where `locks` are those of its range. The other range and
+// the switches stay as they were.
+pub fn Blend.moved(
+  self,
+  range: Range,
+  model: Model,
+  share: Percent,
+  locks: Locks = no_locks,
+) -> Blend {
   claim result.removes_bias == @removes_bias
-  claim result.near == if range == :near { @near.moved(model, share) } else { @near }
-  claim result.distant == if range == :distant { @distant.moved(model, share) } else { @distant }
+  claim result.near == if range == :near { @near.moved(model, share, locks: locks) } else { @near }
+  claim result.distant
+    == if range == :distant { @distant.moved(model, share, locks: locks) } else { @distant }
 
-  @with_shares(range, @shares(range).moved(model, share))
+  @with_shares(range, @shares(range).moved(model, share, locks: locks))
 }
 
 pub fn Blend.with_equal_shares(self) -> Blend {

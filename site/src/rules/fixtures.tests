@@ -2,7 +2,7 @@
 import random
 import ./blend { Blend }
 import ./models { Model }
-import ./shares { Percent, Shares }
+import ./shares { Locks, Percent, Shares }
 import ./year { Day, Reading, Temperature, Year }
 
 // Every day's high is 10°, and at every lead each model is wrong by its own one of `errors`.
@@ -47,4 +47,10 @@ fn shares_after(moves: [(Model, Percent)]) -> Shares {
   var shares = Shares.only(:cirrus)
   for (model, share) in moves { shares = shares.moved(model, share) }
   shares
+}
+
+pub fn locks_on(models: [Model]) -> Locks {
+  var are_on = [false; 5]
+  for model in models { are_on[Int(model)] = true }
+  Locks { are_on }
 }

@@ -17,30 +17,74 @@ pub fn Shares.only(model: Model) -> Shares { Shares.equal().moved(model, 100) }
 
 pub fn Shares.of(self, model: Model) -> Percent { @percents[Int(model)] }
 
-// Gives `model` this share. The others divide the rest in the proportions that they had, or equally
-// if they all had nothing.
-pub fn Shares.moved(self, model: Model, share: Percent) -> Shares {
-  spec had = 100 - @of(model)
-  spec left = 100 - share
+// Which of one range's shares are locked, in the order of `Model.all`.
+pub data Locks { are_on: [Bool; model_count] }
+
+pub const no_locks = Locks { are_on: [false; model_count] }
+
+pub fn Locks.has(self, model: Model) -> Bool { @are_on[Int(model)] }
+
+// What the locked shares leave for the rest.
+pub fn Shares.room(self, locks: Locks) -> Percent {
+  Model.all.sum(model => if locks.has(model) { 0 } else { @of(model) })
+}
+
+// Where a slider stops on its way to `wanted`. It can't move without another that can give way.
+pub fn Shares.reached(self, model: Model, wanted: Percent, locks: Locks) -> Percent {
+  spec locked = Model.all.sum(other => if locks.are_on[Int(other)] { @of(other) } else { 0 })
+  spec is_free = not locks.are_on[Int(model)] and locks.are_on.count(is_on => is_on) < 4
+  claim result == if is_free { min(wanted, 100 - locked) } else { @of(model) }
+  claim if locks == no_locks { result == wanted }
+
+  if locks.has(model) or Model.all.all(other => other == model or locks.has(other)) {
+    return @of(model)
+  }
+
+  min(wanted, @room(locks))
+}
+
+// Moves `model`'s slider toward `wanted`. The other unlocked models divide what's left in the
+// proportions that they had, or equally if they all had nothing.
+pub fn Shares.moved(self, model: Model, wanted: Percent, locks: Locks = no_locks) -> Shares {
+  spec locked = Model.all.sum(other => if locks.are_on[Int(other)] { @of(other) } else { 0 })
+  spec had = 100 - locked - @of(model)
+  spec left = 100 - locked - @reached(model, wanted, locks)
+  spec takers = Model.all.count(other => other != model and not locks.are_on[Int(other)])
 
   // Shares are checked as they're made, so this says that the new ones always add up to 100.
   claim never panics
-  claim result.of(model) == share
-  claim if share == @of(model) { result == self }
-
-  // Each of the others is less than one point from its exact proportion.
+  claim result.of(model) == @reached(model, wanted, locks)
+  claim if result.of(model) == @of(model) { result == self }
   claim every other: Model {
-    if other != model and had > 0 { -had < result.of(other) * had - @of(other) * left < had }
+    if locks.are_on[Int(other)] { result.of(other) == @of(other) }
+  }
+
+  // Each of the other unlocked shares is less than one point from its exact proportion.
+  claim every other: Model {
+    if other != model and not locks.are_on[Int(other)] and had > 0 {
+      -had < result.of(other) * had - @of(other) * left < had
+    }
   }
 
   claim every other: Model {
-    if other != model and had == 0 { -4 < result.of(other) * 4 - left < 4 }
+    if other != model and not locks.are_on[Int(other)] and had == 0 and not locks.has(model) {
+      -takers < result.of(other) * takers - left < takers
+    }
   }
 
-  var weights = if @of(model) == 100 { List.filled(model_count, 1) } else { @percents }
-  weights[Int(model)] = 0
-  var percents = divide(100 - share, weights)
-  percents[Int(model)] = share
+  share = @reached(model, wanted, locks)
+  if share == @of(model) { return self }
+
+  room = @room(locks)
+  weights = Model.all.map(other => {
+    if other == model or locks.has(other) { 0 } else if @of(model) == room { 1 } else { @of(other) }
+  })
+
+  parts = divide(room - share, weights)
+  percents = Model.all.map(other => {
+    if other == model { share } else if locks.has(other) { @of(other) } else { parts[Int(other)] }
+  })
+
   prove percents.all(it => 0 <= it <= 100) and percents.sum() == 100
   Shares { percents }
 }
