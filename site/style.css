@@ -32,7 +32,7 @@ html, body { background: var(--paper) }
 
 .desk {
   display: grid;
-  grid-template: "mixer score" auto "mixer study" 1fr / 24rem minmax(0, 1fr);
+  grid-template: "mixer score" auto "mixer study" 1fr / 27.3rem minmax(0, 1fr);
   align-items: start;
   gap: 1rem;
   padding-block: 0 2rem;

@@ -6,7 +6,7 @@ import json
 import test_tabs { BrowserTab, css }
 import ./plain_page { blend_of }
 import ./rules/blend { Blend }
-import ./rules/models { Model }
+import ./rules/models { Model, Range }
 
 pub fn near_shares(tab: BrowserTab) -> Text { tab.texts(css(".share-near")).join(" ") }
 
@@ -61,4 +61,19 @@ pub fn standings(tab: BrowserTab) -> List<Text> {
   tab.texts(css(".leaderboard :is(.place, .name, .error, .gain)"))
     .chunks(4)
     .map(row => row.join(" "))
+}
+
+pub fn lock_label(model: Model, range: Range) -> Text { "Lock {model.label}'s {range.name} share" }
+
+pub fn toggle_lock(tab: BrowserTab, model: Model, range: Range) {
+  tab.click(lock_label(model, range))
+}
+
+// The shares that are locked, each as "Atlas near".
+pub fn locked(tab: BrowserTab) -> List<Text> {
+  Range.all.flat_map(range => {
+    Model.all
+      .filter(model => tab.attribute(lock_label(model, range), "aria-pressed") == "true")
+      .map(model => "{model.label} {range.name}")
+  })
 }

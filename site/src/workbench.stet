@@ -1,10 +1,11 @@
-// The blend that's on the sliders.
+// The blend that's on the sliders, and its locks.
 import storage
 import extra/undo
 import ./dataset
 import ./rules/blend { Blend }
 import ./rules/models { Model, Range }
 import ./rules/shares { Percent, Shares }
+import ./rules/sliders { Sliders }
 
 // Each tab has its own draft, so that two blends can be compared side by side. It starts as the
 // best model alone, since the first lesson is that this can be beaten.
@@ -17,8 +18,9 @@ live draft = storage.slot(
 )
 
 // The draft can change under this page, as when Back returns to it after a link was opened in its
-// tab. So the blend is a var of its own, and such a change is loaded like any other.
-pub var blend = @draft.value
+// tab. So the sliders are a var of their own, and such a change is loaded like any other.
+pub var sliders = Sliders(@draft.value)
+pub live blend = @sliders.blend
 pub live score = dataset.contest.score(:blend(@blend))
 
 // The slider that was moved last, and the shares from before it began to move. Every move starts
@@ -35,7 +37,7 @@ pub live can_undo = @history.can_undo()
 fn follow_draft() { load(@draft.value) }
 
 fn show(next: Blend) {
-  @blend = next
+  @sliders.show(next)
   @draft.set(next)
 }
 
@@ -44,17 +46,25 @@ fn held_shares(range: Range, model: Model) -> Shares? {
   if held.range == range and held.model == model { held.before } else { none }
 }
 
+fn shares_before(range: Range, model: Model) -> Shares {
+  held_shares(range, model) else @blend.shares(range)
+}
+
 // The blend whose proportions the other models would keep if this slider were moved.
 pub fn start_of_slide(range: Range, model: Model) -> Blend {
-  @blend.with_shares(range, held_shares(range, model) else @blend.shares(range))
+  @sliders.start_of_slide(range, model, shares_before(range, model))
 }
 
 pub fn slide(range: Range, model: Model, share: Percent) {
-  start = start_of_slide(range, model)
+  start = start_of_slide(range, model).shares(range)
+  next = @sliders.slid(range, model, share, start)
+
+  // A slider that the locks have stopped leaves nothing to undo.
+  if next == @blend { return }
   if held_shares(range, model) is none or not @is_mid_step { @history.record(@blend) }
-  @grip = Grip { range, model, before: start.shares(range) }
+  @grip = Grip { range, model, before: start }
   @is_mid_step = true
-  show(start.moved(range, model, share))
+  show(next)
 }
 
 // Makes this slider's next move a new step for Undo.
@@ -64,8 +74,10 @@ pub fn end_step(range: Range, model: Model) {
 
 // Puts a slider at `share`, as a step of its own for Undo.
 pub fn jump(range: Range, model: Model, share: Percent) {
-  load(start_of_slide(range, model).moved(range, model, share))
+  load(@sliders.slid(range, model, share, shares_before(range, model)))
 }
+
+pub fn toggle_lock(range: Range, model: Model) { @sliders.toggle_lock(range, model) }
 
 pub fn load(next: Blend) {
   if next == @blend { return }

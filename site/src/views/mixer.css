@@ -22,13 +22,26 @@ h2 { white-space: nowrap }
 }
 .correction input:checked { background-color: var(--tone) }
 
-.slider { display: grid; grid-template-columns: 1fr 2.5rem; align-items: center }
-.slider span {
-  text-align: end;
+.slider { display: grid; grid-template-columns: 1fr 4rem; align-items: center; gap: 0.15rem }
+
+/* The share is part of its lock's button, which makes a large target out of little room. */
+.lock {
+  display: flex;
+  align-items: center;
+  justify-content: space-between;
+  gap: 0;
+  min-height: 1.6rem;
+  padding: 0 0.25rem;
+  border-radius: 6px;
   font-size: 0.85rem;
   font-weight: 600;
   font-variant-numeric: tabular-nums;
+  line-height: 1.2;
 }
+.lock :global(svg) { width: 0.9rem; height: 0.9rem; color: var(--muted-foreground) }
+.lock:hover { background: var(--accent) }
+.lock[aria-pressed="true"] { background: var(--foreground); color: var(--card); print-color-adjust: exact }
+.lock[aria-pressed="true"] :global(svg) { color: inherit }
 
 .slider input {
   appearance: none;
@@ -62,6 +75,10 @@ h2 { white-space: nowrap }
   background: var(--card);
 }
 
+.slider input:disabled { opacity: 1; cursor: not-allowed }
+.slider input:disabled::-webkit-slider-thumb { border-radius: 3px; background: var(--tone) }
+.slider input:disabled::-moz-range-thumb { border-radius: 3px; background: var(--tone) }
+
 .slider input:focus-visible { outline: 2px solid var(--ring); border-radius: 4px }
 
 .note { padding-block: 0.6rem 0.7rem; border-top: 1px solid var(--border) }
@@ -80,4 +97,12 @@ h2 { white-space: nowrap }
     background: var(--card);
   }
   .slider input { height: 2.1rem }
+  .lock { min-height: 2.5rem }
+}
+
+/* On a phone the padlock goes above the share, and takes none of the slider's length. */
+@media (width < 30rem) {
+  .ranges, .channel { column-gap: 0.8rem }
+  .slider { grid-template-columns: 1fr 2.5rem }
+  .lock { flex-direction: column; justify-content: center; padding: 0 }
 }

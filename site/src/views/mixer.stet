@@ -1,4 +1,4 @@
-// The sliders and the switches.
+// The sliders, their locks and the switches.
 import icons { Icon }
 import widgets/toasts
 import ../dataset
@@ -30,6 +30,7 @@ pub view Mixer() {
     </div>
     for model in Model.all { <Channel model={model}/> }
     <p class="note">
+      "A lock holds its share, and the other sliders stop at what's left. "
       "Bias is a model's mean miss over the last {window_days} days, as known when the forecast was "
       "issued. When a model is missing, its share passes to the others in proportion. "
       "“Alone” has the other models standing in on a model's missing days."
@@ -75,6 +76,7 @@ view Channel(model: Model) {
 
 view ShareSlider(model: Model, range: Range) {
   live share = workbench.blend.shares(range).of(model)
+  live is_locked = workbench.sliders.is_locked(range, model)
 
   <div class="slider">
     <input
@@ -82,7 +84,8 @@ view ShareSlider(model: Model, range: Range) {
       min="0"
       max="100"
       aria-label="{model.label}, {range.name}"
-      aria-valuetext="{@share}%"
+      aria-valuetext={if @is_locked { "{@share}%, locked" } else { "{@share}%" }}
+      disabled={@is_locked}
       style.--filled="{@share}%"
       value={@share}
       on.pointerdown={workbench.end_step(range, model)}
@@ -92,6 +95,20 @@ view ShareSlider(model: Model, range: Range) {
         focus.show_range(range)
       }
     />
-    <span class="share-{range.name}" class.muted={@share == 0} aria-hidden="true">"{@share}%"</span>
+    <button
+      class="lock plain"
+      aria-label="Lock {model.label}'s {range.name} share"
+      aria-pressed={@is_locked}
+      on.click={workbench.toggle_lock(range, model)}
+    >
+      <Icon name={if @is_locked { icons.lock } else { icons.lock_open }}/>
+      <span
+        class="share-{range.name}"
+        class.muted={@share == 0 and not @is_locked}
+        aria-hidden="true"
+      >
+        "{@share}%"
+      </span>
+    </button>
   </div>
 }
