@@ -7,7 +7,7 @@ import ./rules/models { Model, Range }
 import ./rules/plain_model {
   Row, blend_squares, days_won_by, persistence_squares, scored_rows, within,
 }
-import ./rules/shares { Shares }
+import ./rules/shares { Locks, Shares, no_locks }
 import ./rules/weather { made_up_year }
 
 pub fn real_rows() -> List<Row> { scored_rows(made_up_year()) }
@@ -120,25 +120,32 @@ pub fn correlations(rows: [Row], blend: Blend) -> Text {
 }
 
 // A row of "Who earns a share" for each model.
-pub fn advice(all_rows: [Row], blend: Blend, range: Range) -> List<Text> {
+pub fn advice(all_rows: [Row], blend: Blend, range: Range, locks: Locks = no_locks) -> List<Text> {
   rows = within(all_rows, range: range)
   shares = if range == :near { blend.near } else { blend.distant }
+  unlocked = Model.all.filter(model => not locks.are_on[Int(model)])
+  room = unlocked.sum(model => shares.percents[Int(model)])
   Model.all.map(model => {
-    tried = [shares.percents[Int(model)]] + List.filled_by(21, step => 5 * step)
-    best = tried.min_by(share => blend_squares(rows, slid(blend, shares, model, share))) else 0
-    rest = slid(blend, shares, model, 0)
+    var tried: List<Int> = [shares.percents[Int(model)]]
+    if unlocked.has(model) and unlocked.size > 1 {
+      tried += List.filled_by(21, step => 5 * step).filter(share => share < room) + [room]
+    }
+
+    best = tried.min_by(share => blend_squares(rows, slid(blend, shares, model, share, locks))) else 0
+    rest = slid(blend, shares, model, 0, no_locks)
     pairs = rows.filter_map(row => {
       some(both_misses(row, try row.value(blend, Int(model)), row.blended(rest)))
     })
 
-    errors = [100, best].map(share => degrees(error(rows, slid(blend, shares, model, share))))
-    "{model.label} | {errors[0]} | {correlation(pairs)} | {best}% | {errors[1]} | Use {best}%"
+    errors = [slid(blend, shares, model, 100, no_locks), slid(blend, shares, model, best, locks)].map(it => degrees(error(rows, it)))
+    button: Text = if unlocked.has(model) { "Use {best}%" } else { "Locked" }
+    "{model.label} | {errors[0]} | {correlation(pairs)} | {best}% | {errors[1]} | {button}"
   })
 }
 
 // Only one range is scored with this, so both can have the new shares.
-fn slid(blend: Blend, shares: Shares, model: Model, share: Int) -> Blend {
-  moved = shares.moved(model, share)
+fn slid(blend: Blend, shares: Shares, model: Model, share: Int, locks: Locks) -> Blend {
+  moved = shares.moved(model, share, locks: locks)
   Blend { near: moved, distant: moved, removes_bias: blend.removes_bias }
 }
 

@@ -71,11 +71,12 @@ pub fn Frame.arrow(self, tip: Point) -> Text {
   @line([Point { x: 0.0, y: 0.0 }, tip, none, barbs[0], tip, barbs[1]])
 }
 
-// Moves labels down, where that's needed to keep each one `gap` below the next higher one.
-pub fn spread(heights: [F64], gap: F64) -> List<F64> {
+// Moves labels down, where that's needed to keep each one `gap` below the next higher one. Any
+// that would end up under `floor` are stacked on it instead.
+pub fn spread(heights: [F64], gap: F64, floor: F64 = -F64.infinity()) -> List<F64> {
   var placed = heights.map(height => height), ceiling = F64.infinity()
-  for i in List.filled_by(heights.size, i => i).sorted_by(i => -heights[i]) {
-    placed[i] = min(heights[i], ceiling)
+  for rank, i in List.filled_by(heights.size, i => i).sorted_by(i => -heights[i]) {
+    placed[i] = max(min(heights[i], ceiling), floor + gap * F64(heights.size - 1 - rank))
     ceiling = placed[i] - gap
   }
 

@@ -18,3 +18,7 @@ test "a line has a gap where a point is missing, and higher values are higher up
 }
 
 expect spread([4.5, 9.0, 5.0, 4.0], 1.0) == [4.0, 9.0, 5.0, 3.0]
+
+test "labels that would drop under the floor are stacked on it" {
+  expect spread([1.5, 9.0, 1.5, 1.5], 1.0, floor: 1.0) == [3.0, 9.0, 2.0, 1.0]
+}

@@ -1,10 +1,12 @@
 // Shows what each model's slider would do to the error, from one end to the other.
 import fields
+import icons { Icon }
 import extra/data_table
 import ../dataset
 import ../focus
 import ../rules/mistakes { Misses }
 import ../rules/models { Model, Range }
+import ../rules/shares { no_locks }
 import ../rules/worth { Stop, Worth }
 import ../workbench
 import ./axis { Axis, Frame, Point, Tick, spread }
@@ -15,16 +17,25 @@ import ./words { correlation_text, error_text }
 data Row { model: Model, alone: F64, likeness: F64, share: Int, error: F64 }
 Row is fields.Fields
 
+live locks = workbench.sliders.locks(focus.range)
+
 pub view WorthPanel() {
   live worths = Model.all.map(model => {
     share = workbench.blend.shares(focus.range).of(model)
-    Worth(dataset.contest, workbench.start_of_slide(focus.range, model), focus.range, model, share)
+    Worth(
+      dataset.contest,
+      workbench.start_of_slide(focus.range, model),
+      focus.range,
+      model,
+      share,
+      @locks,
+    )
   })
 
   <header class="intro">
     <div>
       <h2>"Why a poor model can earn a share"</h2>
-      if @worths.max_by(worth => worth.alone().squares) is some(worst) {
+      if @worths.max_by(worth => worth.alone.squares) is some(worst) {
         <p id="moral">{moral(worst, focus.range)}</p>
       }
     </div>
@@ -32,9 +43,15 @@ pub view WorthPanel() {
   </header>
   <Curves worths={@worths}/>
   <p class="note">
-    "Each curve is your {focus.range.name} error as that model's slider goes from 0 to 100%. "
+    "Each curve is your {focus.range.name} error as that model's slider goes from 0 to "
+    if @locks == no_locks {
+      "100%. "
+    } else {
+      "what the locks leave. A share that can't move is only a dot. "
+    }
     "The dots are where the sliders are now, and anything below the dashed line would be better. "
-    "A curve marked ↑ runs off the top, and ends at its “Error alone”."
+    "A curve marked ↑ runs off the top"
+    if @locks == no_locks { ", and ends at its “Error alone”." } else { "." }
   </p>
   <Advice worths={@worths}/>
 }
@@ -42,7 +59,11 @@ pub view WorthPanel() {
 fn moral(worst: Worth, range: Range) -> Text {
   (name, best) = (worst.model.label, worst.best())
   opening =
-    "On {range.name} days {name} is the worst model, with an error of {error_text(worst.alone())}."
+    "On {range.name} days {name} is the worst model, with an error of {error_text(worst.alone)}."
+  if worst.is_held() {
+    return "{opening} The locks hold its share at {best.share}%."
+  }
+
   if best.share == 0 { return "{opening} In this blend, its best share is 0%." }
 
   "{opening} Yet with {best.share}% of it your error is {error_text(best.score)}, against "
@@ -71,8 +92,9 @@ view Curves(worths: [Worth]) {
   }
 
   live label_heights = spread(
-    worths.map(worth => min(worth.alone().error(), @frame.y.high)),
+    worths.map(worth => min(worth.far_end().error(), @frame.y.high)),
     0.065 * (@frame.y.high - @frame.y.low),
+    floor: @frame.y.low,
   )
   live error_now = worths[0].now.score.error()
 
@@ -91,7 +113,8 @@ view Curves(worths: [Worth]) {
         <Stroke path={@frame.dots([point_of(worth.now)])} width={11.0} class="now"/>
         <Pin frame={@frame} at={Point { x: 100.0, y: @label_heights[i] }} class="curve-name">
           <ModelName model={worth.model}/>
-          if worth.alone().error() > @frame.y.high { " ↑" }
+          if worth.far_end().error() > @frame.y.high { " ↑" }
+          if @locks.has(worth.model) { " "<Icon name={icons.lock}/> }
         </Pin>
       </div>
     }
@@ -102,7 +125,7 @@ fn row_for(worth: Worth, likeness: F64) -> Row {
   best = worth.best()
   Row {
     model: worth.model,
-    alone: worth.alone().error(),
+    alone: worth.alone.error(),
     likeness,
     share: best.share,
     error: best.score.error(),
@@ -111,7 +134,13 @@ fn row_for(worth: Worth, likeness: F64) -> Row {
 
 view Advice(worths: [Worth]) {
   live rows = worths.map(worth => {
-    start = workbench.start_of_slide(focus.range, worth.model)
+    // Around a lock, a slide doesn't keep the proportions among all of the rest.
+    start = if @locks == no_locks {
+      workbench.start_of_slide(focus.range, worth.model)
+    } else {
+      workbench.blend
+    }
+
     row_for(
       worth,
       Misses.against_rest(dataset.contest, start, focus.range, worth.model).correlation(),
@@ -154,10 +183,12 @@ view Advice(worths: [Worth]) {
 view TryButton(model: Model, share: Int) {
   <button
     class="small"
-    aria-label="Give {model.label} {share}%"
+    aria-label={
+      if @locks.has(model) { "{model.label} is locked" } else { "Give {model.label} {share}%" }
+    }
     disabled={share == workbench.blend.shares(focus.range).of(model)}
     on.click={workbench.jump(focus.range, model, share)}
   >
-    "Use {share}%"
+    if @locks.has(model) { "Locked" } else { "Use {share}%" }
   </button>
 }

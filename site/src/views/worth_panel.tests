@@ -1,6 +1,9 @@
 import test_tabs { css, open_tab }
-import ../driving { change_draft_outside, distant_shares, near_shares, rows_of }
-import ../plain_page { tuned }
+import ../driving {
+  change_draft_outside, distant_shares, locked, near_shares, on_the_sliders, rows_of, toggle_lock,
+}
+import ../plain_page { advice, real_rows, tuned }
+import ../rules/fixtures { locks_on }
 
 with test_tabs
 
@@ -63,4 +66,39 @@ test "the scale closes in on a good blend's dips, and widens for a poor blend" {
   tab.type("Elder, distant", "100")
   expect tab.texts(css(".curves .y-tick")) == ["1.5°", "2.0°", "2.5°", "3.0°", "3.5°", "4.0°"]
   expect tab.texts(css(".curve-name")) == ["Atlas", "Boreal", "Cirrus", "Dynamo", "Elder"]
+}
+
+test "the advice goes by the locks of its own range" {
+  held: List<Model> =
+    each([:atlas], [:boreal, :dynamo], [:atlas, :boreal, :cirrus, :dynamo], Model.all.map(it => it))
+  tab = open_tab("/")
+  change_draft_outside(tab, tuned)
+  toggle_lock(tab, :cirrus, :near)
+  for model in held { toggle_lock(tab, model, :distant) }
+  expect rows_of(tab, ".advice") == advice(real_rows(), tuned, :distant, locks: locks_on(held))
+}
+
+test "taking the advice around a lock gives the error that it promised, and keeps the lock" {
+  tab = open_tab("/")
+  tab.click("Equal shares")
+  toggle_lock(tab, :atlas, :near)
+  tab.type("Elder, near", "50")
+  rows = advice(real_rows(), on_the_sliders(tab), :near, locks: locks_on([:atlas]))
+  expect rows_of(tab, ".advice") == rows and tab.is_disabled("Atlas is locked")
+  [_, _, _, share, promised, _] = rows[2].split_text(" | ").list() else panic("a row has six cells")
+  tab.click("Give Cirrus {share}")
+  expect tab.texts(css(".headline dd"))[0] == promised and locked(tab) == ["Atlas near"]
+  expect tab.texts(css(".share-near"))[0] == "20%" and tab.texts(css(".share-near"))[2] == share
+}
+
+test "a curve ends at what the locks leave, and a locked share is only a dot" {
+  tab = open_tab("/")
+  tab.type("Elder, distant", "22")
+  toggle_lock(tab, :elder, :distant)
+  curves = ["atlas", "elder"].map(
+    name => tab.attribute(css(".curve.model-{name} .trace path"), "d") else ""
+  )
+  expect (curves[0].cut_last('L').1 else "").starts_with("78.00 ")
+  expect curves[1].starts_with("M22.00 ") and not curves[1].contains("L")
+  expect tab.has_text(css("#moral"), "with an error of 3.64°. The locks hold its share at 22%.")
 }
