@@ -32,7 +32,7 @@ html, body { background: var(--paper) }
 
 .desk {
   display: grid;
-  grid-template: "mixer score" auto "mixer study" 1fr / 27.3rem minmax(0, 1fr);
+  grid-template: "mixer score" auto "mixer study" 1fr / 24rem minmax(0, 1fr);
   align-items: start;
   gap: 1rem;
   padding-block: 0 2rem;
@@ -53,6 +53,11 @@ h3 { margin: 0; font: 600 0.9rem var(--font-sans) }
 .intro p { max-width: 44rem; margin-top: 0.25rem }
 .intro .segmented { flex: none }
 .note { font-size: 0.78rem; line-height: 1.4; color: var(--muted-foreground) }
+
+/* There's room here for each lock to sit beside its share. */
+@media (width >= 80rem) {
+  .desk { grid-template-columns: 27.3rem minmax(0, 1fr) }
+}
 
 @media (width < 64rem) {
   .masthead, .desk { padding-inline: 0.6rem }

@@ -100,9 +100,12 @@ h2 { white-space: nowrap }
   .lock { min-height: 2.5rem }
 }
 
-/* On a phone the padlock goes above the share, and takes none of the slider's length. */
-@media (width < 30rem) {
+/* In a narrow panel the padlock goes above the share, and takes none of the slider's length. */
+@media (width < 30rem), (64rem <= width < 80rem) {
   .ranges, .channel { column-gap: 0.8rem }
   .slider { grid-template-columns: 1fr 2.5rem }
   .lock { flex-direction: column; justify-content: center; padding: 0 }
+}
+@media (64rem <= width < 80rem) {
+  .lock { height: 2.1rem; margin-block: -0.1rem -0.4rem }
 }

@@ -215,3 +215,9 @@ test "on a phone a lock takes a tap, and leaves its slider as long as it was" {
   expect slider.width >= 113.0 and lock.width >= 40.0 and lock.height >= 40.0
   expect not slider.overlaps(lock)
 }
+
+test "in a wide window a slider has a pixel for each of its steps" {
+  tab = open_tab("/")
+  tab.resize(each(768, 1024, 1280), 800)
+  expect tab.bounding_box("Atlas, near").width >= 100.0 + 16.0
+}
