@@ -1,6 +1,6 @@
 // Changes the draft in every way and in any order, beside a plain list of the blends before it.
 import test_tabs { BrowserTab, open_tab }
-import ./driving { change_draft_outside, on_the_sliders }
+import ./driving { change_draft_outside, locked, on_the_sliders }
 import ./plain_page { tuned }
 
 with test_tabs
@@ -74,4 +74,46 @@ test "a drag starts from what's shown, and Undo goes back one change at a time" 
   }
 
   expect tab.is_disabled("Undo")
+}
+
+type LockStep = toggle(Slider) | slide(Slider, to: Percent) | share_equally | change_outside | undo
+type LockSteps = List<LockStep> where it.size <= 8
+
+fn Slider.lock_name(self) -> Text { "{@model.label} {@range.name}" }
+
+fn Slider.share_in(self, blend: Blend) -> Int { blend.shares(@range).percents[Int(@model)] }
+
+test "a lock stays on, and its share stays put, until another blend changes that share" (
+  steps: LockSteps,
+) {
+  set_time_limit(3m)
+  tab = open_tab("/")
+  tab.click("Leaderboard")
+  tab.click("Equal shares")
+  driving.toggle_lock(tab, :atlas, :near)
+  var held: List<Slider> = [:near_atlas], before = on_the_sliders(tab)
+  for step in steps {
+    match step {
+      :toggle(slider) => {
+        driving.toggle_lock(tab, slider.model, slider.range)
+        if held.has(slider) { held.retain(other => other != slider) } else { held.push(slider) }
+        expect on_the_sliders(tab) == before
+      }
+      :slide(slider, to) => {
+        if held.has(slider) or not drag(tab, slider, [to]) { continue }
+        left = 100 - held.filter(it => it.range == slider.range).sum(it => it.share_in(before))
+        expect slider.share_in(on_the_sliders(tab)) == min(to, left)
+      }
+      :share_equally => tab.click("Equal shares")
+      :change_outside => change_draft_outside(tab, tuned)
+      :undo => if tab.is_enabled("Undo") { tab.click("Undo") }
+    }
+
+    now = on_the_sliders(tab)
+    unmoved = held.filter(slider => slider.share_in(now) == slider.share_in(before))
+    if step is :slide(_, _) { expect unmoved == held }
+    held = unmoved
+    before = now
+    expect locked(tab).sorted() == held.map(slider => slider.lock_name()).sorted()
+  }
 }
