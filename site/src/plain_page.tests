@@ -131,13 +131,17 @@ pub fn advice(all_rows: [Row], blend: Blend, range: Range, locks: Locks = no_loc
       tried += List.filled_by(21, step => 5 * step).filter(share => share < room) + [room]
     }
 
-    best = tried.min_by(share => blend_squares(rows, slid(blend, shares, model, share, locks))) else 0
+    best =
+      tried.min_by(share => blend_squares(rows, slid(blend, shares, model, share, locks))) else 0
     rest = slid(blend, shares, model, 0, no_locks)
     pairs = rows.filter_map(row => {
       some(both_misses(row, try row.value(blend, Int(model)), row.blended(rest)))
     })
 
-    errors = [slid(blend, shares, model, 100, no_locks), slid(blend, shares, model, best, locks)].map(it => degrees(error(rows, it)))
+    errors = [
+      slid(blend, shares, model, 100, no_locks),
+      slid(blend, shares, model, best, locks),
+    ].map(it => degrees(error(rows, it)))
     button: Text = if unlocked.has(model) { "Use {best}%" } else { "Locked" }
     "{model.label} | {errors[0]} | {correlation(pairs)} | {best}% | {errors[1]} | {button}"
   })

@@ -25,7 +25,7 @@ pub const no_locks = Locks { are_on: [false; model_count] }
 pub fn Locks.has(self, model: Model) -> Bool { @are_on[Int(model)] }
 
 // What the locked shares leave for the rest.
-pub fn Shares.room(self, locks: Locks) -> Percent {
+fn Shares.room(self, locks: Locks) -> Percent {
   Model.all.sum(model => if locks.has(model) { 0 } else { @of(model) })
 }
 
@@ -73,17 +73,75 @@ pub fn Shares.moved(self, model: Model, wanted: Percent, locks: Locks = no_locks
   }
 
   share = @reached(model, wanted, locks)
+  prove @room(locks) == 100 - locked
+  prove every other: Model {
+    if other != model and not locks.has(other) and not locks.has(model) {
+      takers > 0 and @of(other) <= had
+    }
+  }
+
   if share == @of(model) { return self }
 
-  room = @room(locks)
-  weights = Model.all.map(other => {
-    if other == model or locks.has(other) { 0 } else if @of(model) == room { 1 } else { @of(other) }
-  })
+  weights = @proportions(model, locks)
+  prove weights.sum() == if had == 0 { takers } else { had }
+  parts = divide(@room(locks) - share, weights)
+  prove every other: Model {
+    -weights.sum() < parts[Int(other)] * weights.sum() - weights[Int(other)] * left < weights.sum()
+  }
 
-  parts = divide(room - share, weights)
+  prove every other: Model {
+    if other == model or locks.has(other) { parts[Int(other)] == 0 }
+  }
+
+  @handed_out(model, share, locks, parts)
+}
+
+// How much each model counts for when it gives way to `model`.
+fn Shares.proportions(self, model: Model, locks: Locks) -> List<Int> {
+  spec had = @room(locks) - @of(model)
+  spec takers = Model.all.count(other => other != model and not locks.are_on[Int(other)])
+  proved require not locks.has(model)
+  claim result.size == model_count and result.all(it => 0 <= it <= 100)
+  claim result.sum() == if had == 0 { takers } else { had }
+  claim every other: Model {
+    result[Int(other)]
+      == if other == model or locks.has(other) { 0 } else if had == 0 { 1 } else { @of(other) }
+  }
+
+  has_it_all = @of(model) == @room(locks)
+  Model.all.map(other => {
+    if other == model or locks.has(other) { 0 } else if has_it_all { 1 } else { @of(other) }
+  })
+}
+
+// Gives `model` its share, and each other unlocked model its part.
+fn Shares.handed_out(self, model: Model, share: Percent, locks: Locks, parts: [Int]) -> Shares {
+  proved require not locks.has(model) and parts.size == model_count
+  proved require parts.all(it => it >= 0) and parts.sum() == @room(locks) - share
+  proved require every other: Model {
+    if other == model or locks.has(other) { parts[Int(other)] == 0 }
+  }
+
+  claim never panics
+  claim every other: Model {
+    result.of(other)
+      == if other == model {
+        share
+      } else if locks.has(other) {
+        @of(other)
+      } else {
+        parts[Int(other)]
+      }
+  }
+
+  prove parts[0] + parts[1] + parts[2] + parts[3] + parts[4] == parts.sum()
   percents = Model.all.map(other => {
     if other == model { share } else if locks.has(other) { @of(other) } else { parts[Int(other)] }
   })
+
+  prove percents[0] + percents[1] + percents[2] + percents[3] + percents[4] == 100 by {
+    cases model
+  }
 
   prove percents.all(it => 0 <= it <= 100) and percents.sum() == 100
   Shares { percents }

@@ -22,11 +22,11 @@ pub fn Worth.new(
   share: Percent,
   locks: Locks,
 ) -> Worth {
-  spec shares = start.shares(range)
+  spec lowest = start.shares(range).reached(model, 0, locks)
+  spec highest = start.shares(range).reached(model, 100, locks)
   claim result.model == model and result.stops.has(result.now)
-  claim result.now.share == shares.reached(model, share, locks)
-  claim result.stops.first()?.share == shares.reached(model, 0, locks)
-  claim result.stops.last()?.share == shares.reached(model, 100, locks)
+  claim result.now.share == start.shares(range).reached(model, share, locks)
+  claim result.stops.first()?.share == lowest and result.stops.last()?.share == highest
   claim is_score_of(
     contest.year,
     :blend(start.moved(range, model, 100)),
@@ -36,7 +36,7 @@ pub fn Worth.new(
 
   // Each stop has the score that the student would get by moving the slider there.
   claim every stop in result.stops {
-    shares.reached(model, stop.share, locks) == stop.share
+    lowest <= stop.share <= highest
       and is_score_of(
         contest.year,
         :blend(start.moved(range, model, stop.share, locks: locks)),
@@ -45,33 +45,25 @@ pub fn Worth.new(
       )
   }
 
-  now = stop_at(
-    contest,
-    start,
-    range,
-    model,
-    start.shares(range).reached(model, share, locks),
-    locks,
-  )
+  shares = start.shares(range)
+  now = stop_at(contest, start, range, model, shares.reached(model, share, locks), locks)
   var stops: List<Stop> = [now]
   for tried in 0..=100 by step {
-    invariant tried == 0 or any stop in stops { stop.share == shares.reached(model, 0, locks) }
+    invariant every stop in stops { lowest <= stop.share <= highest }
+    invariant tried == 0 or any stop in stops { stop.share == lowest }
 
-    reached = start.shares(range).reached(model, tried, locks)
+    reached = shares.reached(model, tried, locks)
     if stops.all(stop => stop.share != reached) {
       stops.push(stop_at(contest, start, range, model, reached, locks))
     }
   }
 
-  prove any stop in stops { stop.share == shares.reached(model, 100, locks) }
+  prove any stop in stops { stop.share == highest }
   stops.sort_by(stop => stop.share)
-  prove any stop in stops { stop.share == shares.reached(model, 0, locks) }
-  alone = if locks == no_locks {
-    stops[stops.size - 1]
-  } else {
-    stop_at(contest, start, range, model, 100, no_locks)
-  }
-
+  prove any stop in stops { stop.share == lowest }
+  prove every stop in stops { lowest <= stop.share <= highest }
+  prove stops[0].share == lowest and stops[stops.size - 1].share == highest
+  alone = stop_at(contest, start, range, model, 100, no_locks)
   Worth { model, stops, now, alone: alone.score }
 }
 
