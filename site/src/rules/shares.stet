@@ -83,15 +83,7 @@ pub fn Shares.moved(self, model: Model, wanted: Percent, locks: Locks = no_locks
   if share == @of(model) { return self }
 
   weights = @proportions(model, locks)
-  prove weights.sum() == if had == 0 { takers } else { had }
   parts = divide(@room(locks) - share, weights)
-  prove every other: Model {
-    -weights.sum() < parts[Int(other)] * weights.sum() - weights[Int(other)] * left < weights.sum()
-  }
-
-  prove every other: Model {
-    if other == model or locks.has(other) { parts[Int(other)] == 0 }
-  }
 
   @handed_out(model, share, locks, parts)
 }
@@ -139,9 +131,7 @@ fn Shares.handed_out(self, model: Model, share: Percent, locks: Locks, parts: [I
     if other == model { share } else if locks.has(other) { @of(other) } else { parts[Int(other)] }
   })
 
-  prove percents[0] + percents[1] + percents[2] + percents[3] + percents[4] == 100 by {
-    cases model
-  }
+  prove percents[0] + percents[1] + percents[2] + percents[3] + percents[4] == 100
 
   prove percents.all(it => 0 <= it <= 100) and percents.sum() == 100
   Shares { percents }

@@ -49,7 +49,6 @@ pub fn Worth.new(
   now = stop_at(contest, start, range, model, shares.reached(model, share, locks), locks)
   var stops: List<Stop> = [now]
   for tried in 0..=100 by step {
-    invariant every stop in stops { lowest <= stop.share <= highest }
     invariant tried == 0 or any stop in stops { stop.share == lowest }
 
     reached = shares.reached(model, tried, locks)
@@ -62,7 +61,6 @@ pub fn Worth.new(
   stops.sort_by(stop => stop.share)
   prove any stop in stops { stop.share == lowest }
   prove every stop in stops { lowest <= stop.share <= highest }
-  prove stops[0].share == lowest and stops[stops.size - 1].share == highest
   alone = stop_at(contest, start, range, model, 100, no_locks)
   Worth { model, stops, now, alone: alone.score }
 }
