@@ -11,7 +11,8 @@ it has only been tried in Chromium.
 ## Using it
 
 Slide each model's share, for near days (1 to 3 ahead) and distant ones (4 to 6), and choose whose
-recent bias to remove. The score is the root-mean-square error in °C. Six tabs take it apart:
+recent bias to remove. Press the padlock by a share to hold it while you move the others. The score
+is the root-mean-square error in °C. Six tabs take it apart:
 
 - **Who earns a share** charts what each slider would do to the error, from end to end. The scale
   closes in on the dips, so a curve may run off the top.
@@ -94,8 +95,14 @@ from just the models whose switches are on.
 **When a model is missing, its weight passes proportionally to the others.** That's proved, and so
 is that the blend is the weighted mean to the nearest 0.1°, and never outside the range of the
 models that ran, after their corrections. It's also proved that a slider leaves shares that add up
-to 100, with each of the others less than a point from its exact proportion. Those proportions are
-the ones from before that slider began to move, and remembering them is only tested.
+to 100, with each of the other unlocked ones less than a point from its exact proportion. Those
+proportions are the ones from before that slider began to move, and remembering them is only tested.
+
+**A share never changes while its lock is on.** It's proved that nothing that can be done to the
+sliders changes a share and leaves its lock on. A slide goes as far as it's asked to, or as far as
+the locks allow, and changes no locked share. Putting another blend on the sliders sets exactly that
+blend, and releases just the locks whose shares it changes. Locking or unlocking changes that one
+lock and nothing in the blend, so it changes no score.
 
 **Blends are always ranked on exactly the same days.** It's proved that the year alone decides which
 days are scored, and that every entrant has a forecast for each of them at all six leads. A ranking
@@ -107,7 +114,8 @@ tested.
 the squared misses that the entrant's own shares and switches give, and that a lower sum means a
 better place. The leaderboard's list has every saved blend and both benchmarks, and the draft unless
 it's saved. Each point of a curve in "Who earns a share" has the score that moving the slider there
-gives, corrections included, and the best share is the best of those points.
+gives, corrections and locks included. The curve ends where the slider stops, and the best share is
+the best of its points.
 
 **A blend's settings don't get lost.** It's proved that moving a slider keeps the switches and the
 other range, that Equal shares keeps the switches, and that a switch changes only itself. A saved
@@ -129,16 +137,17 @@ give on those days, and its place goes by the test sum. Nobody on the leaderboar
 ### Where the proofs stop
 
 - They cover the functions in site/src/rules. That each button and tab passes them the right blend,
-  season and range, and shows what they return, is only tested. So are Load, Undo, the offer to
-  Restore, the browser's storage, and putting a blend's JSON in an address.
+  locks, season and range, and shows what they return, is only tested. So are Load, Undo, the offer
+  to Restore, the browser's storage, and putting a blend's JSON in an address. So is that a lock
+  isn't a step for Undo, and that a reload releases it.
 - A proved score is an exact count and sum of squares. Turning it into degrees, a gain or a goal is
   only tested, as are the correlations, the arrows, the CSV and the made-up year itself.
 - On Day by day, it's proved which days are marked as scored, what each day's forecast is made from,
   and which readings count as having arrived. The rest of that tab is only tested.
 - On Fair test, the proofs start from a cutoff. That it's the last day of the chosen month is only
   tested, as are the three counts, the dates, the chart, and that the tab ranks every listed rival.
-- The proofs are about calls that return. Working out one forecast's miss and moving a slider are
-  proved not to panic, and the rest isn't.
+- The proofs are about calls that return. Working out one forecast's miss, and the shares after a
+  slider moves, are proved not to panic, and the rest isn't.
 - Shares that come from a link or from storage are checked as they're read, and refused unless they
   add up to 100.
 
@@ -150,7 +159,8 @@ that have switches on through saving, loading and links, and compares the first 
 plain version. figures.tests uses it to work out the figures that their other page tests expect. Fair
 test is compared with the owner's figures, and with the plain version, which has its own search.
 workbench.tests and collection.tests draw runs of drags, Undos, saves, deletes and restores, and
-check after each step that no blend has been lost.
+check after each step that no blend has been lost. workbench.tests also draws runs with locks, and
+views/mixer.tests has the owner's cases for them.
 
     stet prove --thorough
     stet test --thorough --scripts
