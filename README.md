@@ -83,71 +83,77 @@ The ticket left these open, and the owner hasn't settled them:
 ## The rules, and what's proved
 
 The rules are in site/src/rules. rulebook.stet there states them in terms of a year's raw numbers and
-a blend's raw settings, and calls none of the code. The proofs hold for any year and any blend.
+a blend's raw settings, and calls none of the code. The proofs hold for any year and any blend. They
+are about the calculations, and not the page around them: see "Where the proofs stop" below.
 
 **A bias correction uses only observations that were available when the forecast was issued.**
-It's proved that changing the readings that hadn't arrived by then, or the forecasts that hadn't
-been issued, changes nothing that a blend or "tomorrow = today" is given to work from. It's also
-proved that the bias is the model's mean miss at that lead, to the nearest 0.1°, over the readings
-that had arrived from the last 28 days, or zero if there are fewer than five misses. It's subtracted
-from just the models whose switches are on.
+It's proved that readings that hadn't arrived by then, and forecasts that hadn't been issued, can't
+change what a blend or "tomorrow = today" forecasts. It's also proved that the bias is the model's
+mean miss at that lead, to the nearest 0.1°, over the last 28 days' readings that had arrived. With
+fewer than five misses, it's zero. It's subtracted from just the models whose switches are on.
 
-**When a model is missing, its weight passes proportionally to the others.** That's proved, and so
-is that the blend is the weighted mean to the nearest 0.1°, and never outside the range of the
-models that ran, after their corrections. It's also proved that a slider leaves shares that add up
-to 100, with each of the other unlocked ones less than a point from its exact proportion. Those
-proportions are the ones from before that slider began to move, and remembering them is only tested.
+**When a model is missing, its weight passes proportionally to the others.** If none of the others
+has a share, they count equally. That's proved, and so is that the blend is the weighted mean to the
+nearest 0.1°. It's never outside the range of the models that ran, after their corrections.
 
-**A share never changes while its lock is on.** It's proved that nothing that can be done to the
-sliders changes a share and leaves its lock on. A slide goes as far as it's asked to, or as far as
-the locks allow, and changes no locked share. Putting another blend on the sliders sets exactly that
-blend, and releases just the locks whose shares it changes. Locking or unlocking changes that one
-lock and nothing in the blend, so it changes no score.
+**When a slider moves, the other unlocked shares keep their proportions.** It's proved that the
+shares add up to 100, and that dividing what's left puts each less than a point from its exact
+proportion. That a slider divides by the right proportions, those from before it began to move, is
+only tested. So is that sliding out and back loses nothing.
+
+**A share never changes while its lock is on.** That's proved. So is that a slider goes as far as
+it's asked to, or as far as the locks allow, and releases no lock. Putting another blend on the
+sliders sets exactly that blend, and releases just the locks whose shares it changes. Locking or
+unlocking changes that one lock and nothing in the blend, so it changes no score.
 
 **Blends are always ranked on exactly the same days.** It's proved that the year alone decides which
-days are scored, and that every entrant has a forecast for each of them at all six leads. A ranking
-covers exactly the scored days of its season, at exactly the leads of near days, distant days or
-both, and the count in "the same 347 days" is the number of those days. That this year has 347 is
-tested.
+days are scored, and that everyone has a forecast for each of them at all six leads. A ranking covers
+exactly the scored days of its season, at the leads of near days, distant days or both. The count in
+"the same 347 days" is proved to be the number of those days. That this year has 347 is tested.
 
 **A blend is ranked on its own settings.** It's proved that each score in a ranking is the sum of
-the squared misses that the entrant's own shares and switches give, and that a lower sum means a
-better place. The leaderboard's list has every saved blend and both benchmarks, and the draft unless
-it's saved. Each point of a curve in "Who earns a share" has the score that moving the slider there
-gives, corrections and locks included. The curve ends where the slider stops, and the best share is
-the best of its points.
+the squared misses that the blend's own shares and switches give, and that a lower sum means a
+better place. The leaderboard's list has every saved blend, both benchmarks, and the blend on the
+sliders unless it's saved.
 
-**A blend's settings don't get lost.** It's proved that moving a slider keeps the switches and the
-other range, that Equal shares keeps the switches, and that a switch changes only itself. A saved
-blend, or the whole list, reads back from its JSON unchanged. A new blend with a new name of up to 40
-characters is always added to the list, and a restored blend always ends up on it. Neither replaces
-or changes another.
+**"Who earns a share" shows what each slider would do.** It's proved that each point of a curve has
+the score of the blend at that share, corrections and locks included. The curve ends where the locks
+stop the slider, and the best share is the best of its points. It's only tested that there's a point
+every 5%, and that the slider or "Use" then gives that same blend.
+
+**Changing or saving a blend disturbs nothing else.** It's proved that moving a slider keeps the
+switches and the other range, that Equal shares keeps the switches, and that a switch changes only
+itself. A saved blend, or the whole list, reads back from its JSON unchanged. A new blend with a new
+name of up to 40 characters is always added to the list, and a restored blend always ends up on it.
+Neither replaces or changes another. Telling whether a name is new is only tested.
 
 **No other shares in tens, with the same switches, do better on the tuning days.** That's proved for
 near days, distant days and both together, and so is the order in which ties are settled.
 
-**Nothing that was reported or issued after the cutoff can change the fitted shares.** It's proved
-that two years get the same fitted blend if they looked alike on every evening up to the cutoff.
+**Nothing that was reported or issued after the cutoff can change the fitted shares.** That's proved
+as long as the switches stay the same. The student chooses those, and may have seen the test days.
 
 **Everyone has the same tuning days and the same test days, and no day is both.** It's proved that
 the year and the cutoff alone decide each day's side, and that no test day was forecast before the
 last tuning day's evening. Each row's two scores and its days won are those that its own settings
-give on those days, and its place goes by the test sum. Nobody on the leaderboard is left out.
+give on those days, and its place goes by its score on the test days.
 
 ### Where the proofs stop
 
-- They cover the functions in site/src/rules. That each button and tab passes them the right blend,
-  locks, season and range, and shows what they return, is only tested. So are Load, Undo, the offer
-  to Restore, the browser's storage, and putting a blend's JSON in an address. So is that a lock
-  isn't a step for Undo, and that a reload releases it.
+- It's only tested that each button and tab uses the right blend, locks, season and range, and shows
+  the answer. The same goes for Load, Undo, the offer to Restore and links, and for the rules that a
+  lock isn't a step for Undo and that a reload releases it.
+- Keeping the list in the browser is only tested, so no proof says that a saved blend can't be lost.
+  A browser with no room refuses to save.
 - A proved score is an exact count and sum of squares. Turning it into degrees, a gain or a goal is
   only tested, as are the correlations, the arrows, the CSV and the made-up year itself.
 - On Day by day, it's proved which days are marked as scored, what each day's forecast is made from,
   and which readings count as having arrived. The rest of that tab is only tested.
 - On Fair test, the proofs start from a cutoff. That it's the last day of the chosen month is only
-  tested, as are the three counts, the dates, the chart, and that the tab ranks every listed rival.
-- The proofs are about calls that return. Working out one forecast's miss, and the shares after a
-  slider moves, are proved not to panic, and the rest isn't.
+  tested, as are the three counts, the dates, the chart, and that everyone on the leaderboard gets a
+  row.
+- The proofs are about calls that return, so most don't rule out a panic. Only working out one
+  forecast's miss, and dividing the shares when a slider moves, are proved not to panic.
 - Shares that come from a link or from storage are checked as they're read, and refused unless they
   add up to 100.
 
