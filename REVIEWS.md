@@ -51,3 +51,65 @@ All of it was in Chromium, on the built page. No real phone or screen reader was
 - **The claims.** Three slips were planted in a copy, and each passed its file's proofs: a slider
   that ignores the others' proportions when nothing is locked, a curve in steps of 50%, and a rule
   that names of equal length are the same name.
+
+## 9 January 2027, a second look (e2da6aa)
+
+Two more small bugs were found. No score was wrong, and no saved blend was lost. The code hasn't
+changed since the review above, so its bug and its questions are still open.
+
+### Bugs
+
+**1. After a save finds no room, a tab can go on refusing to save, and leave out saved blends.**
+
+- Input: with nothing saved yet, fill the site's local storage, and try to save a blend. It's rightly
+  refused. Free the room. In a second tab, press Equal shares and save that as "Three". Go back to
+  the first tab, open Leaderboard, and press Save again.
+- Right answer: the leaderboard lists "Three", since it has every saved blend. The new blend is
+  saved, since there's room.
+- What it did: the leaderboard had only the benchmarks and "Your blend". Save said "This browser has
+  no room to save it." on every try, for other blends too, with the storage almost empty. A reload
+  mended both, but nothing suggests one. It didn't happen without the second tab's save, or when a
+  blend had been saved before the storage filled.
+
+**2. One Undo takes back both a drag and the key presses after it.**
+
+- Input: on a fresh page, drag Elder's near slider to 40 and let go. Press the right arrow key three
+  times, which gives 57/0/0/0/43. Press Undo.
+- Right answer: 60/0/0/0/40. README.md says that Undo takes back "one drag, one run of key presses on
+  a slider, or one other change". Keys and then a drag are two steps, as they should be.
+- What it did: it went to 100/0/0/0/0, with nothing left to undo. Waiting six seconds before the
+  keys made no difference. So a student who takes back a nudge loses the drag too, and has no Redo.
+
+### For the owner to decide
+
+- **Should scrolling on a phone be able to change the blend?** At 390 pixels wide, press Equal shares,
+  and swipe straight up from four fifths of the way along Cirrus's near slider. The page scrolls, and
+  near becomes 4/4/85/3/4. Undo brings it back, if the student notices. A bare slider in Chromium does
+  the same, but here there are ten of them to scroll past to reach Save and the tabs.
+- **Should a window 1,024 pixels wide show everything?** There, the "Use" buttons, the "Share that day"
+  figures and most of the Fair test tab's name are out of sight until they're scrolled to sideways. They
+  fit at 768 and at 1,280. Below 356 pixels, the whole page is wider than the screen.
+- **Should the page work in high contrast (forced colors)?** The sliders' tracks, the bars and the
+  models' color dots vanish, so nothing says which curve is whose. The numbers and locks still show.
+- **Should Day by day show what's known on a day with no blend?** On 1 January, one day ahead, it shows
+  no model's forecast, though the CSV has all five. On 6 September, after the power cut, "Tomorrow =
+  today" is a dash, though 15.3° had arrived. Neither day is scored.
+- **Should a gain that's shown as +12.0% meet "Beat it by 12%"?** Near 38/0/15/37/10 and distant
+  40/0/3/37/20, with Dynamo's bias removed, gains 11.97%. It's shown as +12.0%, and the goal is unmet.
+- **Should "Rows per page" stay once every row fits?** With 30 saved blends, choose 50, and the control
+  goes until Leaderboard is opened again.
+
+### What was tried
+
+All of it was in Chromium, on the released page. Touch was emulated, and no screen reader was used.
+
+- **Figures that the review above doesn't list,** against a separate calculation from the CSV. All
+  agreed: 15 leaderboard rows in every season and range; for ten random blends, "Error alone", "Errs
+  like the rest", what each "Use" gives from a sorted table, and every pair's best mix; and for one
+  blend, all 365 days of Day by day at leads 2 to 5, with the three Find buttons.
+- **Input:** a double click on Delete and on Save, Enter held on Delete, two fingers on two sliders,
+  a drag that ends outside a chart, 26 names, mostly lookalikes, and links whose shares overflow.
+- **The browser:** Back and Forward with and without its page cache, blocked storage, a damaged draft,
+  a damaged list in full storage, Restore after another tab took the name, Copy a link over plain
+  HTTP, dark mode, and widths from 320 to 1,400 pixels. With the processor six times slower and 60
+  saved blends, the slowest step was opening Fair test, at 1.3 seconds.
