@@ -44,6 +44,19 @@ pub fn add_elder(tab: BrowserTab) {
   tab.type("Elder, distant", "25")
 }
 
+// Moves the mouse to where a slider's thumb is at this share.
+pub fn point_at_share(tab: BrowserTab, slider: Str, share: Int) {
+  travel = tab.bounding_box(slider).width - 16.0
+  tab.point_at(slider, 8.0 + travel * F64(share) / 100.0, 12.0)
+}
+
+// Presses the mouse at the first of these shares, and moves it through the rest.
+pub fn drag_through(tab: BrowserTab, slider: Str, shares: [Int]) {
+  point_at_share(tab, slider, shares[0])
+  tab.pointer_down()
+  for share in shares[1..] { point_at_share(tab, slider, share) }
+}
+
 // The text of each row of a table, with its cells parted by " | ".
 pub fn rows_of(tab: BrowserTab, table: Str) -> List<Text> {
   cells = tab.texts(css("{table} tbody :is(td, th)"))

@@ -1,8 +1,8 @@
 // The locks. The first eight tests are the owner's cases.
 import test_tabs { BrowserTab, css, open_blank_tab, open_tab, role }
 import ../driving {
-  change_draft_outside, distant_shares, lock_label, locked, near_shares, save_as, shown_error,
-  standings, toggle_lock,
+  change_draft_outside, distant_shares, drag_through, lock_label, locked, near_shares,
+  point_at_share, save_as, shown_error, standings, toggle_lock,
 }
 import ../plain_page { blend_of }
 
@@ -21,19 +21,6 @@ fn near_error(tab: BrowserTab) -> Text { tab.texts(css(".headline dd"))[0] }
 fn sent_in_link(tab: BrowserTab) -> Text {
   link = tab.copied() else panic("nothing was copied")
   link.cut('?').1 else panic("the link has no blend")
-}
-
-// Moves the mouse to where a slider's thumb is at this share.
-fn point_at_share(tab: BrowserTab, slider: Str, share: Int) {
-  travel = tab.bounding_box(slider).width - 16.0
-  tab.point_at(slider, 8.0 + travel * F64(share) / 100.0, 12.0)
-}
-
-// Presses the mouse at the first of these shares, and moves it through the rest.
-fn drag_through(tab: BrowserTab, slider: Str, shares: [Int]) {
-  point_at_share(tab, slider, shares[0])
-  tab.pointer_down()
-  for share in shares[1..] { point_at_share(tab, slider, share) }
 }
 
 test "a blend from a handout can be entered by locking each share once it's set" {

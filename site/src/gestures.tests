@@ -1,0 +1,52 @@
+// What a real finger, mouse and keyboard do to the sliders and to Undo. These run in Chromium.
+import test_tabs { BrowserTab, css, open_blank_tab, wait }
+import ./driving { near_shares, shown_error }
+
+with test_tabs
+
+const cirrus = "Cirrus, near"
+const equal = "20% 20% 20% 20% 20%"
+const atlas_alone = "100% 0% 0% 0% 0%"
+
+// The sliders are in the middle of the screen, so the page can scroll either way.
+fn open_phone_with_equal_shares() -> BrowserTab {
+  tab = open_blank_tab()
+  tab.add_touch_screen()
+  tab.resize(390, 800)
+  tab.visit("/")
+  tab.tap("Equal shares")
+  tab.scroll_by(css("#mixer-title"), 0.0, 400.0)
+  wait(1s)
+  tab
+}
+
+// Puts a finger four fifths of the way along a slider, moves it by `right` and `down`, and lifts
+// it. Returns whether the page scrolled.
+fn swipe(tab: BrowserTab, slider: Str, right: F64, down: F64) -> Bool {
+  box = tab.bounding_box(slider)
+  (x, y) = (0.8 * box.width, 0.5 * box.height)
+  tab.finger_down(slider, x, y)
+  tab.finger_move(slider, x + right, y + down)
+  tab.finger_up()
+  tab.bounding_box(slider).y != box.y
+}
+
+test "a scroll that starts on a slider changes neither the blend nor Undo" {
+  tab = open_phone_with_equal_shares()
+  expect swipe(tab, cirrus, 0.0, -150.0)
+  expect near_shares(tab) == equal and tab.value(cirrus) == "20" and shown_error(tab) == "1.47°"
+  tab.click("Undo")
+  expect near_shares(tab) == atlas_alone and tab.is_disabled("Undo")
+}
+
+test "a sideways drag and a tap each set a share, as one step for Undo" {
+  tab = open_phone_with_equal_shares()
+  expect not swipe(tab, cirrus, 60.0, 0.0)
+  expect near_shares(tab) == "0% 0% 100% 0% 0%"
+  tab.click("Undo")
+  expect near_shares(tab) == equal
+  tab.tap(cirrus)
+  expect near_shares(tab) == "13% 12% 50% 13% 12%"
+  tab.click("Undo")
+  expect near_shares(tab) == equal
+}
