@@ -1,6 +1,6 @@
 // What a real finger, mouse and keyboard do to the sliders and to Undo. These run in Chromium.
 import test_tabs { BrowserTab, css, open_blank_tab, wait }
-import ./driving { near_shares, shown_error }
+import ./driving { locked, near_shares, shown_error, toggle_lock }
 
 with test_tabs
 
@@ -49,4 +49,36 @@ test "a sideways drag and a tap each set a share, as one step for Undo" {
   expect near_shares(tab) == "13% 12% 50% 13% 12%"
   tab.click("Undo")
   expect near_shares(tab) == equal
+}
+
+// On the diagonals, Chromium both scrolls the page and goes on moving the slider.
+test "a swipe in any direction either scrolls the page or moves the slider, and never both" {
+  (right, down) = (each(-100.0, 0.0, 100.0), each(-130.0, -100.0, -70.0, 0.0, 100.0))
+  tab = open_phone_with_equal_shares()
+  toggle_lock(tab, :atlas, :near)
+  if swipe(tab, cirrus, right, down) {
+    expect near_shares(tab) == equal and tab.value(cirrus) == "20"
+    expect tab.attribute("Distant", "aria-pressed") == "true"
+
+    // The slider works again afterward.
+    tab.type(cirrus, "50")
+    expect near_shares(tab) == "20% 10% 50% 10% 10%"
+  } else {
+    expect near_shares(tab) != equal
+  }
+
+  tab.click("Undo")
+  expect near_shares(tab) == equal and locked(tab) == ["Atlas near"]
+  tab.click("Undo")
+  expect near_shares(tab) == atlas_alone and tab.is_disabled("Undo")
+}
+
+test "two fingers on two sliders change nothing if the browser takes them over" {
+  tab = open_phone_with_equal_shares()
+  tab.finger_down(cirrus, 90.0, 15.0, finger: 1)
+  tab.finger_down("Elder, near", 60.0, 15.0, finger: 2)
+  tab.cancel_touch()
+  expect near_shares(tab) == equal
+  tab.click("Undo")
+  expect near_shares(tab) == atlas_alone and tab.is_disabled("Undo")
 }

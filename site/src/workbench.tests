@@ -12,12 +12,21 @@ table Slider    | range: Range | model: Model {
   distant_elder | :distant     | :elder
 }
 
-type Step = drag(Slider, via: Percent, to: Percent) | flip | share_equally | change_outside | undo
+fn Slider.label(self) -> Text { "{@model.label}, {@range.name}" }
+
+type Step =
+  | drag(Slider, via: Percent, to: Percent)
+  | scroll(Slider, from: Percent, to: Percent)
+  | flip
+  | share_equally
+  | change_outside
+  | undo
+
 type Steps = List<Step> where it.size <= 8
 
 // Returns whether the slider moved at all.
 fn drag(tab: BrowserTab, slider: Slider, stops: [Percent]) -> Bool {
-  label = "{slider.model.label}, {slider.range.name}"
+  label = slider.label()
   var has_moved = false
   tab.fire_event(label, "pointerdown")
   for stop in stops {
@@ -30,11 +39,21 @@ fn drag(tab: BrowserTab, slider: Slider, stops: [Percent]) -> Bool {
   has_moved
 }
 
+// These are the events that Chromium sends for a slanting scroll that starts on a slider.
+fn scroll(tab: BrowserTab, slider: Slider, from: Percent, to: Percent) {
+  label = slider.label()
+  tab.fire_event(label, "pointerdown")
+  tab.type(label, "{from}")
+  tab.fire_event(label, "pointercancel")
+  tab.type(label, "{to}")
+  tab.fire_event(label, "touchend")
+}
+
 test "a drag starts from what's shown, and Undo goes back one change at a time" (steps: Steps) {
   set_time_limit(3m)
   tab = open_tab("/")
   tab.click("Leaderboard")
-  var earlier = List<Blend>(), dragged_last: Slider? = none
+  var earlier = List<Blend>(), dragged_last: Slider? = none, start = on_the_sliders(tab)
   for step in steps {
     before = on_the_sliders(tab)
     match step {
@@ -43,12 +62,14 @@ test "a drag starts from what's shown, and Undo goes back one change at a time" 
         earlier.push(before)
 
         // The same slider twice running goes by the proportions from before its first drag.
-        if dragged_last != slider {
-          expect on_the_sliders(tab) == before.moved(slider.range, slider.model, to)
-        }
-
+        if dragged_last != slider { start = before }
+        expect on_the_sliders(tab) == start.moved(slider.range, slider.model, to)
         dragged_last = slider
         continue
+      }
+      :scroll(slider, from, to) => {
+        scroll(tab, slider, from, to)
+        expect on_the_sliders(tab) == before
       }
       :undo => {
         wanted = earlier.pop() else continue
@@ -76,7 +97,14 @@ test "a drag starts from what's shown, and Undo goes back one change at a time" 
   expect tab.is_disabled("Undo")
 }
 
-type LockStep = toggle(Slider) | slide(Slider, to: Percent) | share_equally | change_outside | undo
+type LockStep =
+  | toggle(Slider)
+  | slide(Slider, to: Percent)
+  | scroll(Slider, from: Percent, to: Percent)
+  | share_equally
+  | change_outside
+  | undo
+
 type LockSteps = List<LockStep> where it.size <= 8
 
 fn Slider.lock_name(self) -> Text { "{@model.label} {@range.name}" }
@@ -103,6 +131,10 @@ test "a lock stays on, and its share stays put, until another blend changes that
         if held.has(slider) or not drag(tab, slider, [to]) { continue }
         left = 100 - held.filter(it => it.range == slider.range).sum(it => it.share_in(before))
         expect slider.share_in(on_the_sliders(tab)) == min(to, left)
+      }
+      :scroll(slider, from, to) => if not held.has(slider) {
+        scroll(tab, slider, from, to)
+        expect on_the_sliders(tab) == before
       }
       :share_equally => tab.click("Equal shares")
       :change_outside => change_draft_outside(tab, tuned)
