@@ -30,6 +30,9 @@ Undo takes back one drag, one run of key presses on a slider, or one other chang
 back a deleted blend, as "Mine (2)" if its name has been taken since. If the browser has no room for
 it, Restore stays on offer.
 
+On a touch screen, a tap or a sideways drag sets a share. Once a touch has turned into a scroll, the
+blend, the locks and Undo are as they were before it.
+
 ### Locks
 
 Each slider has a lock, which is off at first. A share never changes while its lock is on, and

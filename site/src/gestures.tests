@@ -82,3 +82,10 @@ test "two fingers on two sliders change nothing if the browser takes them over" 
   tab.click("Undo")
   expect near_shares(tab) == atlas_alone and tab.is_disabled("Undo")
 }
+
+test "a reload doesn't bring back the share that a scroll started on" {
+  tab = open_phone_with_equal_shares()
+  expect swipe(tab, cirrus, 0.0, -150.0)
+  tab.reload()
+  expect near_shares(tab) == equal
+}

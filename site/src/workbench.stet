@@ -96,3 +96,19 @@ pub fn go_back() {
   @grip = none
   show(earlier)
 }
+
+// All that moving a slider can change.
+pub type Snapshot { sliders: Sliders, grip: Grip?, is_mid_step: Bool, history: undo.History<Blend> }
+
+pub fn snapshot() -> Snapshot {
+  Snapshot { sliders: @sliders, grip: @grip, is_mid_step: @is_mid_step, history: @history }
+}
+
+// Unlike Undo, this leaves no trace of what has happened since.
+pub fn rewind(earlier: Snapshot) {
+  @sliders = earlier.sliders
+  @grip = earlier.grip
+  @is_mid_step = earlier.is_mid_step
+  @history = earlier.history
+  @draft.set(earlier.sliders.blend)
+}

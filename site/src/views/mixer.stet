@@ -7,6 +7,7 @@ import ../rules/bias { window_days }
 import ../rules/models { Model, Range }
 import ../workbench
 import ./parts { ModelName, ShareBar }
+import ./presses
 import ./save_form { SaveForm }
 import ./words { error_text }
 
@@ -78,6 +79,9 @@ view ShareSlider(model: Model, range: Range) {
   live share = workbench.blend.shares(range).of(model)
   live is_locked = workbench.sliders.is_locked(range, model)
 
+  // In a slanting scroll, Chromium goes on moving the slider until the finger lifts.
+  var is_scrolling = false
+
   <div class="slider">
     <input
       type="range"
@@ -88,9 +92,21 @@ view ShareSlider(model: Model, range: Range) {
       disabled={@is_locked}
       style.--filled="{@share}%"
       value={@share}
-      on.pointerdown={workbench.end_step(range, model)}
+      on.pointerdown={
+        @is_scrolling = false
+        presses.begin(event.id)
+        workbench.end_step(range, model)
+      }
+      on.pointerup={presses.end(event.id)}
+      on.pointercancel={
+        @is_scrolling = true
+        presses.take_back(event.id)
+      }
+      on.touchend={@is_scrolling = false}
+      on.touchcancel={@is_scrolling = false}
       on.blur={workbench.end_step(range, model)}
       on.input={
+        if @is_scrolling { return }
         workbench.slide(range, model, value)
         focus.show_range(range)
       }
