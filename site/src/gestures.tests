@@ -1,10 +1,11 @@
 // What a real finger, mouse and keyboard do to the sliders and to Undo. These run in Chromium.
-import test_tabs { BrowserTab, css, open_blank_tab, wait }
-import ./driving { locked, near_shares, shown_error, toggle_lock }
+import test_tabs { BrowserTab, css, open_blank_tab, open_tab, wait }
+import ./driving { drag_through, locked, near_shares, shown_error, toggle_lock }
 
 with test_tabs
 
 const cirrus = "Cirrus, near"
+const elder = "Elder, near"
 const equal = "20% 20% 20% 20% 20%"
 const atlas_alone = "100% 0% 0% 0% 0%"
 
@@ -76,7 +77,7 @@ test "a swipe in any direction either scrolls the page or moves the slider, and 
 test "two fingers on two sliders change nothing if the browser takes them over" {
   tab = open_phone_with_equal_shares()
   tab.finger_down(cirrus, 90.0, 15.0, finger: 1)
-  tab.finger_down("Elder, near", 60.0, 15.0, finger: 2)
+  tab.finger_down(elder, 60.0, 15.0, finger: 2)
   tab.cancel_touch()
   expect near_shares(tab) == equal
   tab.click("Undo")
@@ -88,4 +89,32 @@ test "a reload doesn't bring back the share that a scroll started on" {
   expect swipe(tab, cirrus, 0.0, -150.0)
   tab.reload()
   expect near_shares(tab) == equal
+}
+
+test "a drag and the key presses after it are two steps for Undo" {
+  tab = open_tab("/")
+  drag_through(tab, elder, [0, 40])
+  tab.pointer_up()
+  for _ in 0..3 { tab.press("right") }
+  expect near_shares(tab) == "57% 0% 0% 0% 43%"
+  tab.click("Undo")
+  expect near_shares(tab) == "60% 0% 0% 0% 40%"
+  tab.click("Undo")
+  expect near_shares(tab) == atlas_alone and tab.is_disabled("Undo")
+}
+
+test "sliding out by the mouse and back by the keys loses nothing, and is two steps" {
+  set_time_limit(2m)
+  tab = open_tab("/")
+  tab.click("Equal shares")
+  tab.type(cirrus, "60")
+  expect near_shares(tab) == "10% 10% 60% 10% 10%"
+  drag_through(tab, elder, [10, 100])
+  tab.pointer_up()
+  for _ in 0..90 { tab.press("left") }
+  expect near_shares(tab) == "10% 10% 60% 10% 10%"
+  tab.click("Undo")
+  expect near_shares(tab) == "0% 0% 0% 0% 100%"
+  tab.click("Undo")
+  expect near_shares(tab) == "10% 10% 60% 10% 10%"
 }
