@@ -1,6 +1,6 @@
 // What a real finger, mouse and keyboard do to the sliders and to Undo. These run in Chromium.
 import test_tabs { BrowserTab, css, open_blank_tab, open_tab, wait }
-import ./driving { drag_through, locked, near_shares, shown_error, toggle_lock }
+import ./driving { drag_through, locked, near_shares, point_at_share, shown_error, toggle_lock }
 
 with test_tabs
 
@@ -117,4 +117,41 @@ test "sliding out by the mouse and back by the keys loses nothing, and is two st
   expect near_shares(tab) == "0% 0% 0% 0% 100%"
   tab.click("Undo")
   expect near_shares(tab) == "10% 10% 60% 10% 10%"
+}
+
+test "a key that moves a slider in the middle of a drag is a step of its own" {
+  set_time_limit(2m)
+  (key, share) = each(
+    ("left", 39),
+    ("down", 39),
+    ("right", 41),
+    ("up", 41),
+    ("pagedown", 30),
+    ("pageup", 50),
+    ("home", 0),
+    ("end", 100),
+  )
+  tab = open_tab("/")
+  drag_through(tab, elder, [0, 40])
+  tab.press(key)
+  point_at_share(tab, elder, 70)
+  tab.pointer_up()
+  for wanted in [share, 40, 0] {
+    tab.click("Undo")
+    expect tab.value(elder) == "{wanted}"
+  }
+
+  expect tab.is_disabled("Undo")
+}
+
+test "another key doesn't split a drag" {
+  tab = open_tab("/")
+  drag_through(tab, elder, [0, 40])
+  tab.key_down("shift")
+  point_at_share(tab, elder, 60)
+  tab.key_up("shift")
+  point_at_share(tab, elder, 70)
+  tab.pointer_up()
+  tab.click("Undo")
+  expect near_shares(tab) == atlas_alone and tab.is_disabled("Undo")
 }

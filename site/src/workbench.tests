@@ -14,8 +14,18 @@ table Slider    | range: Range | model: Model {
 
 fn Slider.label(self) -> Text { "{@model.label}, {@range.name}" }
 
+fn Slider.share_in(self, blend: Blend) -> Int { blend.shares(@range).percents[Int(@model)] }
+
+table Key | change: Int {
+  left    | -1
+  right   | 1
+  home    | -100
+  end     | 100
+}
+
 type Step =
   | drag(Slider, via: Percent, to: Percent)
+  | press(Slider, Key)
   | scroll(Slider, from: Percent, to: Percent)
   | flip
   | share_equally
@@ -53,19 +63,33 @@ test "a drag starts from what's shown, and Undo goes back one change at a time" 
   set_time_limit(3m)
   tab = open_tab("/")
   tab.click("Leaderboard")
-  var earlier = List<Blend>(), dragged_last: Slider? = none, start = on_the_sliders(tab)
+  var earlier = List<Blend>(), moved_last: Slider? = none, start = on_the_sliders(tab)
+
+  // The slider on which a run of key presses is under way.
+  var keyed: Slider? = none
   for step in steps {
     before = on_the_sliders(tab)
     match step {
       :drag(slider, via, to) => {
+        tab.focus(slider.label())
+        keyed = none
         if not drag(tab, slider, [via, to]) { continue }
         earlier.push(before)
 
-        // The same slider twice running goes by the proportions from before its first drag.
-        if dragged_last != slider { start = before }
+        // The same slider twice running goes by the proportions from before its first move.
+        if moved_last != slider { start = before }
         expect on_the_sliders(tab) == start.moved(slider.range, slider.model, to)
-        dragged_last = slider
-        continue
+        moved_last = slider
+      }
+      :press(slider, key) => {
+        if keyed != slider { keyed = none }
+        tab.press_in(slider.label(), key.name)
+        to = (slider.share_in(before) + key.change).clamp(0, 100)
+        if to == slider.share_in(before) { continue }
+        if keyed is none { earlier.push(before) }
+        if moved_last != slider { start = before }
+        expect on_the_sliders(tab) == start.moved(slider.range, slider.model, to)
+        (moved_last, keyed) = (slider, slider)
       }
       :scroll(slider, from, to) => {
         scroll(tab, slider, from, to)
@@ -75,17 +99,17 @@ test "a drag starts from what's shown, and Undo goes back one change at a time" 
         wanted = earlier.pop() else continue
         tab.click("Undo")
         expect on_the_sliders(tab) == wanted
-        dragged_last = none
-        continue
+        (moved_last, keyed) = (none, none)
       }
       :flip => tab.click("Remove bias from Dynamo")
       :share_equally => tab.click("Equal shares")
       :change_outside => change_draft_outside(tab, tuned)
     }
 
-    if on_the_sliders(tab) != before {
+    if step is :flip | :share_equally { keyed = none }
+    if step is :flip | :share_equally | :change_outside and on_the_sliders(tab) != before {
       earlier.push(before)
-      dragged_last = none
+      (moved_last, keyed) = (none, none)
     }
   }
 
@@ -108,8 +132,6 @@ type LockStep =
 type LockSteps = List<LockStep> where it.size <= 8
 
 fn Slider.lock_name(self) -> Text { "{@model.label} {@range.name}" }
-
-fn Slider.share_in(self, blend: Blend) -> Int { blend.shares(@range).percents[Int(@model)] }
 
 test "a lock stays on, and its share stays put, until another blend changes that share" (
   steps: LockSteps,
