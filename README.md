@@ -26,12 +26,15 @@ is the root-mean-square error in °C. Six tabs take it apart:
 Saved blends stay in your browser, and each has a link for sending it to a classmate. Everyone gets
 the same year, which can be downloaded as CSV.
 
-Undo takes back one drag, one run of key presses on a slider, or one other change. Restore brings
-back a deleted blend, as "Mine (2)" if its name has been taken since. If the browser has no room for
-it, Restore stays on offer.
+Undo takes back one drag, one run of key presses on a slider, or one other change. A drag and a run
+of key presses are separate steps, in either order, but sliding out by one and back by the other
+loses nothing.
 
 On a touch screen, a tap or a sideways drag sets a share. Once a touch has turned into a scroll, the
 blend, the locks and Undo are as they were before it.
+
+Restore brings back a deleted blend, as "Mine (2)" if its name has been taken since. If the browser
+has no room for it, Restore stays on offer.
 
 ### Locks
 

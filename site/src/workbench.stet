@@ -28,8 +28,10 @@ pub live score = dataset.contest.score(:blend(@blend))
 data Grip { range: Range, model: Model, before: Shares }
 var grip: Grip? = none
 
-// Whether that slider's next move is part of the same step for Undo.
-var is_mid_step = false
+pub type Means = pointer | keys
+
+// That slider's next move is part of the same step for Undo if it's made by the same means.
+var open_step: Means? = none
 
 var history = undo.History<Blend>.new()
 pub live can_undo = @history.can_undo()
@@ -55,21 +57,21 @@ pub fn start_of_slide(range: Range, model: Model) -> Blend {
   @sliders.start_of_slide(range, model, shares_before(range, model))
 }
 
-pub fn slide(range: Range, model: Model, share: Percent) {
+pub fn slide(range: Range, model: Model, share: Percent, means: Means) {
   start = start_of_slide(range, model).shares(range)
   next = @sliders.slid(range, model, share, start)
 
   // A slider that the locks have stopped leaves nothing to undo.
   if next == @blend { return }
-  if held_shares(range, model) is none or not @is_mid_step { @history.record(@blend) }
+  if held_shares(range, model) is none or @open_step != means { @history.record(@blend) }
   @grip = Grip { range, model, before: start }
-  @is_mid_step = true
+  @open_step = means
   show(next)
 }
 
 // Makes this slider's next move a new step for Undo.
 pub fn end_step(range: Range, model: Model) {
-  if held_shares(range, model) is not none { @is_mid_step = false }
+  if held_shares(range, model) is not none { @open_step = none }
 }
 
 // Puts a slider at `share`, as a step of its own for Undo.
@@ -98,17 +100,17 @@ pub fn go_back() {
 }
 
 // All that moving a slider can change.
-pub type Snapshot { sliders: Sliders, grip: Grip?, is_mid_step: Bool, history: undo.History<Blend> }
+pub type Snapshot { sliders: Sliders, grip: Grip?, open_step: Means?, history: undo.History<Blend> }
 
 pub fn snapshot() -> Snapshot {
-  Snapshot { sliders: @sliders, grip: @grip, is_mid_step: @is_mid_step, history: @history }
+  Snapshot { sliders: @sliders, grip: @grip, open_step: @open_step, history: @history }
 }
 
 // Unlike Undo, this leaves no trace of what has happened since.
 pub fn rewind(earlier: Snapshot) {
   @sliders = earlier.sliders
   @grip = earlier.grip
-  @is_mid_step = earlier.is_mid_step
+  @open_step = earlier.open_step
   @history = earlier.history
   @draft.set(earlier.sliders.blend)
 }

@@ -5,7 +5,7 @@ import ../dataset
 import ../focus
 import ../rules/bias { window_days }
 import ../rules/models { Model, Range }
-import ../workbench
+import ../workbench { Means }
 import ./parts { ModelName, ShareBar }
 import ./presses
 import ./save_form { SaveForm }
@@ -75,9 +75,14 @@ view Channel(model: Model) {
   </div>
 }
 
+fn moves_a_slider(key: Str) -> Bool {
+  key.starts_with("Arrow") or key is "Home" | "End" | "PageUp" | "PageDown"
+}
+
 view ShareSlider(model: Model, range: Range) {
   live share = workbench.blend.shares(range).of(model)
   live is_locked = workbench.sliders.is_locked(range, model)
+  var means = Means.pointer
 
   // In a slanting scroll, Chromium goes on moving the slider until the finger lifts.
   var is_scrolling = false
@@ -93,7 +98,7 @@ view ShareSlider(model: Model, range: Range) {
       style.--filled="{@share}%"
       value={@share}
       on.pointerdown={
-        @is_scrolling = false
+        (@means, @is_scrolling) = (:pointer, false)
         presses.begin(event.id)
         workbench.end_step(range, model)
       }
@@ -104,10 +109,12 @@ view ShareSlider(model: Model, range: Range) {
       }
       on.touchend={@is_scrolling = false}
       on.touchcancel={@is_scrolling = false}
+      on.keydown={if moves_a_slider(event.key) { (@means, @is_scrolling) = (:keys, false) }}
+      on.keyup={@means = :pointer}
       on.blur={workbench.end_step(range, model)}
       on.input={
         if @is_scrolling { return }
-        workbench.slide(range, model, value)
+        workbench.slide(range, model, value, @means)
         focus.show_range(range)
       }
     />
