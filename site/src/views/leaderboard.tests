@@ -147,6 +147,44 @@ test "the page doesn't say that a blend was saved when the storage is full" {
   expect standings(tab)[1] == "2 No room 1.705° −15.8%"
 }
 
+test "a tab whose first save found no room lists another tab's blend, and can save again" {
+  first = open_tab("/")
+  first.click("Leaderboard")
+  first.set_storage_full(true)
+  save_as(first, "One")
+  expect first.texts(css("form p")) == ["This browser has no room to save it."]
+  first.set_storage_full(false)
+  second = open_tab("/")
+  second.click("Equal shares")
+  save_as(second, "Three")
+  expect standings(first).has("1 Three 1.472° 0.0%")
+  save_as(first, "One")
+  both: List<Text> = ["1 Three 1.472° 0.0%", "3 One 1.705° −15.8%"]
+  for tab in [first, second] {
+    expect standings(tab)[1..3] == both and tab.count(role(:alert)) == 0
+    tab.reload()
+    tab.click("Leaderboard")
+    expect standings(tab)[1..3] == both
+  }
+}
+
+test "Restore stops saying that there's no room once another tab has found some" {
+  (first, second) = (open_with_one_saved(), open_tab("/"))
+  first.click("Delete Odd couple")
+  first.store(:local, "blends", none)
+  first.set_storage_full(true)
+  first.click("Restore")
+  expect first.is_visible("This browser has no room for “Odd couple”.")
+  first.set_storage_full(false)
+  save_as(second, "Three")
+  wait(1h)
+  expect not first.screen().contains("no room")
+  first.click("Restore")
+  for tab in [first, second] {
+    expect tab.texts(css(".name")) == ["Odd couple", "Plain average", "Three", "Tomorrow = today"]
+  }
+}
+
 test "a row shows its blend's shares and corrections" {
   tab = open_with_one_saved()
   tab.click("Remove bias from Boreal")
