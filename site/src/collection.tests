@@ -8,17 +8,37 @@ with test_tabs
 // With so few names and blends, the steps often clash.
 type Name = mine | yours
 type Pick = Int where 0 <= it <= 2
-type Step = save(Name, Pick) | save_elsewhere(Name, Pick) | delete(Pick) | restore | fill_or_free
+type Action = save(Name, Pick) | save_elsewhere(Name, Pick) | delete(Pick) | restore | wipe
+data Step { action: Action, is_full: Bool = false }
 type Steps = List<Step> where it.size <= 8
+
+fn with_room(actions: List<Action>) -> List<Step> { actions.map(action => Step { action }) }
+
+type Start = one_deleted | empty | damaged
+const damaged = "not a list"
 
 fn stored_blends(tab: BrowserTab) -> List<Saved> {
   text = tab.stored(:local, "blends") else return []
+  if text == damaged { return [] }
   (json.try_decode<Shelf>(text) else panic("the saved blends can't be read")).blends
 }
 
-fn save_pick(tab: BrowserTab, name: Name, pick: Pick) {
+// A new blend with a new name is saved if there's room, and is otherwise refused for lack of it.
+fn save_pick(tab: BrowserTab, name: Name, pick: Pick, is_full: Bool) {
   tab.type("Elder, near", "{10 * (pick + 1)}")
+  (kept, wanted) = (stored_blends(tab), Saved { name: name.name, blend: on_the_sliders(tab) })
+  is_new = kept.all(saved => saved.name != wanted.name and saved.blend != wanted.blend)
   save_as(tab, name.name)
+  expect stored_blends(tab) == if is_new and not is_full { kept + [wanted] } else { kept }
+  expect tab.texts(css("form p")).any(says_no_room) == (is_new and is_full)
+}
+
+fn says_no_room(text: Str) -> Bool { text.contains("no room") }
+
+fn expect_every_blend_listed(tab: BrowserTab) {
+  others: List<Text> = ["Plain average", "Tomorrow = today", "Your blend"]
+  listed = tab.texts(css(".leaderboard .name")).filter(name => not others.has(name))
+  expect listed.sorted() == stored_blends(tab).map(saved => saved.name).sorted()
 }
 
 const restore_button = "[data-kind] button:not([aria-label=Dismiss])"
@@ -38,32 +58,40 @@ fn expect_true_complaints(tab: BrowserTab) {
   }
 }
 
-test "no blend is lost unless it's given up, and none is wrongly said to be saved" (steps: Steps) {
+test "no blend is lost unless it's given up, and none is wrongly said to be saved" (
+  start: Start,
+  steps: Steps,
+) {
   set_time_limit(3m)
   (tab, other) = (open_tab("/"), open_tab("/"))
-  save_pick(tab, :mine, 0)
-  var deleted: Saved? = none, is_full = false
-  for step in [Step.delete(0)] + steps + [Step.restore, :delete(0)] {
+  if start == :damaged { tab.store(:local, "blends", damaged) }
+  for either in [tab, other] { either.click("Leaderboard") }
+  opening = with_room(if start == :one_deleted { [:save(:mine, 0), :delete(0)] } else { [] })
+  var deleted: Saved? = none
+  for step in opening + steps + with_room([:save_elsewhere(:yours, 2), :restore, :delete(0)]) {
     var kept = stored_blends(tab)
-    match step {
-      :save(name, pick) => save_pick(tab, name, pick)
-      :save_elsewhere(name, pick) => save_pick(other, name, pick)
-      :delete(pick) => if deleted is none and not is_full and pick < kept.size {
-        unwanted = kept.remove(pick)
-        tab.click("Delete {unwanted.name}")
-        deleted = unwanted
+    text_before = tab.stored(:local, "blends")
+    tab.set_storage_full(step.is_full)
+    match step.action {
+      :save(name, pick) => save_pick(tab, name, pick, step.is_full)
+      :save_elsewhere(name, pick) => save_pick(other, name, pick, step.is_full)
+      :delete(pick) => if deleted is none and pick < kept.size {
+        tab.click("Delete {kept[pick].name}")
+
+        // The simulated browser refuses every write when it's full, even a shorter one.
+        if not step.is_full { deleted = kept.remove(pick) }
       }
       :restore => if deleted is some(wanted) {
         tab.click("Restore")
         if stored_blends(tab).any(saved => saved.blend == wanted.blend) {
           deleted = none
         } else {
-          expect is_full
+          expect step.is_full and tab.texts(css("[data-kind]")).any(says_no_room)
         }
       }
-      :fill_or_free => {
-        is_full = not is_full
-        tab.set_storage_full(is_full)
+      :wipe => {
+        tab.store(:local, "blends", none)
+        kept.clear()
       }
     }
 
@@ -71,5 +99,11 @@ test "no blend is lost unless it's given up, and none is wrongly said to be save
     expect stored_blends(tab).starts_with(kept)
     expect is_on_offer(tab) == (deleted is not none)
     expect_true_complaints(tab)
+    for either in [tab, other] {
+      expect_every_blend_listed(either)
+      if tab.stored(:local, "blends") != text_before {
+        expect not either.texts(css("form p, [data-kind]")).any(says_no_room)
+      }
+    }
   }
 }
