@@ -36,6 +36,9 @@ blend, the locks and Undo are as they were before it.
 Restore brings back a deleted blend, as "Mine (2)" if its name has been taken since. If the browser
 has no room for it, Restore stays on offer.
 
+Every tab lists every saved blend, and each save or Restore tries the storage afresh. A message that
+there's no room goes once a blend is saved or deleted, or another tab changes what's stored.
+
 ### Locks
 
 Each slider has a lock, which is off at first. A share never changes while its lock is on, and

@@ -4,26 +4,35 @@ import widgets/toasts
 import ./rules/blend { Blend }
 import ./rules/shelf { Refusal, Saved, Shelf, longest_name }
 
-live store = storage.slot("blends", Shelf())
+// A slot whose write fails holds on to it, and stops following the storage. So the list is read
+// through one slot, and written whole through another, whose value is never used.
+live reader = storage.slot("blends", Shelf())
+live writer = storage.slot("blends", Shelf(), shows_notice: false)
 
-pub live shelf = @store.value
+pub live shelf = @reader.value
+
+// Whether the last write found no room. That's no longer known once another tab changes anything.
+pub var is_full = false
+live other_tabs = storage.watch("", on.outside_change: @is_full = false)
+
+fn newest_shelf() -> Shelf {
+  @reader.read_again()
+  @reader.value
+}
+
+// Returns whether there was room. If there wasn't, nothing has changed.
+fn write(next: Shelf) -> Bool {
+  @writer.set(next)
+  @is_full = @writer.has_failed
+  @reader.read_again()
+  not @is_full
+}
 
 // Returns why the blend wasn't saved, or none if it was.
 pub fn save(name: Str, blend: Blend) -> Text? {
-  kept_name = @store.change(shelf => shelf.add(name, blend)) catch refusal {
-    return explain(refusal)
-  }
-
-  if was_written(Saved { name: kept_name, blend }) { return none }
-  "This browser has no room to save it."
-}
-
-// Whether the blend that was just added reached the storage. If it didn't, it's taken off again:
-// the slot holds on to such a change, so a second try would be told that it was already saved.
-fn was_written(added: Saved) -> Bool {
-  if not @store.has_failed { return true }
-  @store.change(shelf => shelf.remove(added))
-  false
+  var next = newest_shelf()
+  _ = next.add(name, blend) catch refusal { return explain(refusal) }
+  if write(next) { none } else { "This browser has no room to save it." }
 }
 
 fn explain(refusal: Refusal) -> Text {
@@ -38,26 +47,45 @@ fn explain(refusal: Refusal) -> Text {
 pub action delete(saved: Saved) {
   overlap if running
 
-  @store.change(shelf => shelf.remove(saved))
-  if not await toasts.show_with_button("Deleted “{saved.name}”.", "Restore") { return }
+  var next = newest_shelf()
+  next.remove(saved)
+  if not write(next) {
+    toasts.show("This browser wouldn't delete “{saved.name}”.", kind: :warning)
+    return
+  }
+
+  offer = "Deleted “{saved.name}”."
+  if not await toasts.show_with_button(offer, "Restore") { return }
 
   // This action has the only copy, so the offer stands until the blend is back or is given up.
   while not restore(saved) {
-    problem = "This browser has no room for “{saved.name}”."
-    if not await toasts.show_with_button(problem, "Restore", kind: :warning, duration: 0s) {
-      return
-    }
+    is_wanted = await offer_while_full(saved)
+      else await toasts.show_with_button(offer, "Restore", duration: 0s)
+    if not is_wanted { return }
   }
+}
+
+// Returns whether Restore was pressed again, or none if room may have been freed first.
+fn offer_while_full(deleted: Saved) -> Bool? {
+  problem = "This browser has no room for “{deleted.name}”."
+  await race(
+    () => some(await toasts.show_with_button(problem, "Restore", kind: :warning, duration: 0s)),
+    () => {
+      await until not @is_full
+      none
+    },
+  )
 }
 
 // Returns whether the blend is among the saved ones again.
 fn restore(deleted: Saved) -> Bool {
-  name = @store.change(shelf => shelf.restore(deleted)) catch refusal {
+  var next = newest_shelf()
+  name = next.restore(deleted) catch refusal {
     toasts.show(explain(refusal))
     return true
   }
 
-  if not was_written(Saved { name, blend: deleted.blend }) { return false }
+  if not write(next) { return false }
   if name != deleted.name {
     toasts.show("Another blend has that name, so it's back as “{name}”.")
   }

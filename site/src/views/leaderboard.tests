@@ -185,6 +185,36 @@ test "Restore stops saying that there's no room once another tab has found some"
   }
 }
 
+test "Save stops saying that there's no room once another tab removes something" {
+  tab = open_tab("/")
+  tab.store(:local, "other", "A large text")
+  tab.set_storage_full(true)
+  save_as(tab, "One")
+  expect tab.texts(css("form p")) == ["This browser has no room to save it."]
+  tab.set_storage_full(false)
+  tab.store(:local, "other", none)
+  expect tab.count(css("form p")) == 0 and tab.value("Name") == "One"
+}
+
+test "a damaged list is set aside by the first save that finds room" {
+  tab = open_tab("/")
+  tab.store(:local, "blends", "not a list")
+  tab.set_storage_full(true)
+  save_as(tab, "One")
+  expect tab.stored(:local, "blends") == "not a list"
+  tab.set_storage_full(false)
+  tab.click("Save")
+  expect standings(tab)[1] == "2 One 1.705° −15.8%"
+  expect tab.stored(:local, "blends.unread") == "not a list"
+}
+
+test "a save keeps a blend that its tab hadn't heard of" {
+  (first, second) = (open_with_one_saved(), open_tab("/", browser: "other"))
+  second.store(:local, "blends", first.stored(:local, "blends"), is_heard: false)
+  save_as(second, "Mine")
+  expect second.texts(css(".name")) == ["Odd couple", "Plain average", "Mine", "Tomorrow = today"]
+}
+
 test "a row shows its blend's shares and corrections" {
   tab = open_with_one_saved()
   tab.click("Remove bias from Boreal")

@@ -3,8 +3,8 @@ import ../collection
 import ../rules/blend { Blend }
 import ../rules/shelf { Shelf }
 
-// A complaint is about one blend and the saved ones as they stood, so it goes when either changes.
-data Complaint { blend: Blend, shelf: Shelf, text: Text }
+// A complaint is about one blend and the storage as it stood, so it goes when either changes.
+data Complaint { blend: Blend, shelf: Shelf, was_full: Bool, text: Text }
 
 pub view SaveForm(blend: Blend, on.saved, suggested_name: Str = "") {
   var name: Text = suggested_name
@@ -12,7 +12,7 @@ pub view SaveForm(blend: Blend, on.saved, suggested_name: Str = "") {
 
   fn submit() {
     if collection.save(@name, blend) is some(problem) {
-      @refused = Complaint { blend, shelf: collection.shelf, text: problem }
+      @refused = Complaint { blend, shelf: collection.shelf, was_full: collection.is_full, text: problem }
     } else {
       @name = ""
       @refused = none
@@ -31,7 +31,8 @@ pub view SaveForm(blend: Blend, on.saved, suggested_name: Str = "") {
     <button class="primary">"Save"</button>
     if @refused is some(complaint)
         and complaint.blend == blend
-        and complaint.shelf == collection.shelf {
+        and complaint.shelf == collection.shelf
+        and complaint.was_full == collection.is_full {
       <p role="alert">{complaint.text}</p>
     }
   </form>
