@@ -1,8 +1,8 @@
-import test_tabs { css, open_tab }
+import test_tabs { BrowserTab, css, open_tab }
 import ../driving {
   change_draft_outside, distant_shares, locked, near_shares, on_the_sliders, rows_of, toggle_lock,
 }
-import ../plain_page { advice, real_rows, tuned }
+import ../plain_page { advice, blend_of, real_rows, tuned }
 import ../rules/fixtures { locks_on }
 
 with test_tabs
@@ -101,4 +101,32 @@ test "a curve ends at what the locks leave, and a locked share is only a dot" {
   expect (curves[0].cut_last('L').1 else "").starts_with("78.00 ")
   expect curves[1].starts_with("M22.00 ") and not curves[1].contains("L")
   expect tab.has_text(css("#moral"), "with an error of 3.64°. The locks hold its share at 22%.")
+}
+
+fn likenesses(tab: BrowserTab) -> List<Text> { tab.texts(css(".advice tbody tr > :nth-child(3)")) }
+
+test "“Errs like the rest” is the same after a lock and after a reload" {
+  tab = open_tab("/")
+  tab.type("Boreal, near", "100")
+  figures: List<Text> = ["+0.89", "+0.46", "+0.57", "+0.30", "−0.10"]
+  expect likenesses(tab) == figures
+  for _ in 0..2 {
+    toggle_lock(tab, :cirrus, :near)
+    expect likenesses(tab) == figures
+  }
+
+  tab.reload()
+  tab.click("Near")
+  expect likenesses(tab) == figures
+  change_draft_outside(tab, blend_of([1, 99, 0, 0, 0], [100, 0, 0, 0, 0]))
+  expect likenesses(tab)[1] == "+0.90"
+}
+
+test "“Errs like the rest” is the same whenever a lock went on" {
+  lock_time = each("before", "after", "never")
+  tab = open_tab("/")
+  if lock_time == "before" { toggle_lock(tab, :boreal, :near) }
+  tab.type("Cirrus, near", "100")
+  if lock_time == "after" { toggle_lock(tab, :boreal, :near) }
+  expect likenesses(tab)[2] == "+0.45"
 }
