@@ -119,6 +119,17 @@ pub fn correlations(rows: [Row], blend: Blend) -> Text {
     .join(" ")
 }
 
+// "Errs like the rest", which goes by the blend's shares and switches and by nothing else.
+pub fn likeness(rows: [Row], blend: Blend, range: Range, model: Model) -> Text {
+  shares = if range == :near { blend.near } else { blend.distant }
+  rest = slid(blend, shares, model, 0, no_locks)
+  pairs = within(rows, range: range).filter_map(row => {
+    some(both_misses(row, try row.value(blend, Int(model)), row.blended(rest)))
+  })
+
+  correlation(pairs)
+}
+
 // A row of "Who earns a share" for each model.
 pub fn advice(all_rows: [Row], blend: Blend, range: Range, locks: Locks = no_locks) -> List<Text> {
   rows = within(all_rows, range: range)
@@ -133,17 +144,13 @@ pub fn advice(all_rows: [Row], blend: Blend, range: Range, locks: Locks = no_loc
 
     best =
       tried.min_by(share => blend_squares(rows, slid(blend, shares, model, share, locks))) else 0
-    rest = slid(blend, shares, model, 0, no_locks)
-    pairs = rows.filter_map(row => {
-      some(both_misses(row, try row.value(blend, Int(model)), row.blended(rest)))
-    })
-
     errors = [
       slid(blend, shares, model, 100, no_locks),
       slid(blend, shares, model, best, locks),
     ].map(it => degrees(error(rows, it)))
     button: Text = if unlocked.has(model) { "Use {best}%" } else { "Locked" }
-    "{model.label} | {errors[0]} | {correlation(pairs)} | {best}% | {errors[1]} | {button}"
+    figure = likeness(rows, blend, range, model)
+    "{model.label} | {errors[0]} | {figure} | {best}% | {errors[1]} | {button}"
   })
 }
 

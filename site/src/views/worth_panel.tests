@@ -2,7 +2,7 @@ import test_tabs { BrowserTab, css, open_tab }
 import ../driving {
   change_draft_outside, distant_shares, locked, near_shares, on_the_sliders, rows_of, toggle_lock,
 }
-import ../plain_page { advice, blend_of, real_rows, tuned }
+import ../plain_page { advice, blend_of, likeness, real_rows, tuned }
 import ../rules/fixtures { locks_on }
 
 with test_tabs
@@ -129,4 +129,28 @@ test "“Errs like the rest” is the same whenever a lock went on" {
   tab.type("Cirrus, near", "100")
   if lock_time == "after" { toggle_lock(tab, :boreal, :near) }
   expect likenesses(tab)[2] == "+0.45"
+}
+
+// A slide matters most near its end, where little or nothing is left of the others' proportions.
+type Share = Int where 90 <= it <= 100
+type Step = slide(Model, Share) | toggle(Model) | flip(Model) | undo
+type Steps = List<Step> where it.size <= 4
+
+test "“Errs like the rest” goes by the blend that's shown, however it got there" (steps: Steps) {
+  set_time_limit(3m)
+  tab = open_tab("/")
+  change_draft_outside(tab, tuned)
+  for step in steps {
+    match step {
+      :slide(model, share) => if tab.is_enabled("{model.label}, distant") {
+        tab.type("{model.label}, distant", "{share}")
+      }
+      :toggle(model) => toggle_lock(tab, model, :distant)
+      :flip(model) => tab.click("Remove bias from {model.label}")
+      :undo => if tab.is_enabled("Undo") { tab.click("Undo") }
+    }
+  }
+
+  (rows, shown) = (real_rows(), on_the_sliders(tab))
+  expect likenesses(tab) == Model.all.map(model => likeness(rows, shown, :distant, model))
 }
