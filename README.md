@@ -23,6 +23,11 @@ is the root-mean-square error in °C. Six tabs take it apart:
   Saving a blend opens it at that blend's row.
 - **Fair test** fits a blend on the first months of the year, and ranks everyone on the days after.
 
+"Errs like the rest", on the first tab, is the correlation between a model's misses and those of the
+rest. The rest is the other four models in the proportions shown, scaled to whole percents, or
+equally if they all have nothing. It goes by the shares and switches that are shown, and never by
+the locks or by how the sliders got there, so the same blend always shows the same figure.
+
 Saved blends stay in your browser, and each has a link for sending it to a classmate. Everyone gets
 the same year, which can be downloaded as CSV.
 

@@ -2,7 +2,8 @@
 // changes, these tests fail with the new figures, which then go into the page tests too.
 import ./plain_page {
   advice, alone, average, blend_of, by_range, by_season, correlations, day_figures, degrees, error,
-  gain, leaderboard, mean, misses, persistence_error, real_rows, tuned, with_sign, workings,
+  gain, leaderboard, likeness, mean, misses, persistence_error, real_rows, tuned, with_sign,
+  workings,
 }
 import ./rules/blend { Blend }
 import ./rules/calendar { Season }
@@ -87,6 +88,9 @@ test "the figures of who earns a share" {
   near = advice(rows, alone(:atlas), :near)
   expect near[2] == "Cirrus | 1.13° | +0.59 | 65% | 1.09° | Use 65%"
   expect near[4] == "Elder | 2.85° | −0.08 | 20% | 1.15° | Use 20%"
+  expect likeness(rows, alone(:elder), :near, :elder) == "−0.06"
+  expect Model.all.map(model => likeness(rows, alone(:boreal), :near, model)).join(" ")
+    == "+0.89 +0.46 +0.57 +0.30 −0.10"
 
   curve =
     [alone(:atlas), odd_couple, alone(:elder)].map(it => error(within(rows, range: :distant), it))

@@ -134,17 +134,8 @@ fn row_for(worth: Worth, likeness: F64) -> Row {
 
 view Advice(worths: [Worth]) {
   live rows = worths.map(worth => {
-    // Around a lock, a slide doesn't keep the proportions among all of the rest.
-    start = if @locks == no_locks {
-      workbench.start_of_slide(focus.range, worth.model)
-    } else {
-      workbench.blend
-    }
-
-    row_for(
-      worth,
-      Misses.against_rest(dataset.contest, start, focus.range, worth.model).correlation(),
-    )
+    misses = Misses.against_rest(dataset.contest, workbench.blend, focus.range, worth.model)
+    row_for(worth, misses.correlation())
   })
 
   live columns = [

@@ -43,7 +43,7 @@ test "taking the advice gives the error that it promised, in that range alone" {
 test "a slider that's pushed to 100 keeps its curve, and brings its range into view" {
   tab = open_tab("/")
   tab.type("Elder, near", "100")
-  expect rows_of(tab, ".advice")[4] == "Elder | 2.85° | −0.08 | 20% | 1.15° | Use 20%"
+  expect rows_of(tab, ".advice")[4] == "Elder | 2.85° | −0.06 | 20% | 1.15° | Use 20%"
   tab.click("Give Elder 20%")
   expect near_shares(tab) == "80% 0% 0% 0% 20%"
 }
