@@ -1,0 +1,23 @@
+// Nothing under the tabs has to be scrolled to sideways, in a window of any width from 360 up.
+import test_tabs { BrowserTab, css, open_tab, role }
+
+with test_tabs
+
+// Checks that there are `count` of these, and that each is wholly in the box that would scroll it.
+fn expect_within(tab: BrowserTab, scroller: Str, selector: Str, count: Int) {
+  frame = tab.bounding_box(css(scroller))
+  boxes = tab.bounding_boxes(css("{scroller} {selector}"))
+  expect boxes.size == count and not tab.overflows_horizontally(css("html, {scroller}"))
+  for box in boxes {
+    expect box.x >= frame.x - 0.5 and box.x + box.width <= frame.x + frame.width + 0.5
+  }
+}
+
+test "the tabs' names, the Use buttons and “Share that day” are all in sight" {
+  tab = open_tab("/")
+  tab.resize(each(360, 640, 768, 1024, 1060, 1280), 800)
+  expect_within(tab, "[role=tablist]", "[role=tab]", 6)
+  expect_within(tab, ".advice", "tbody button", 5)
+  tab.click(role(:tab, "Day by day"))
+  expect_within(tab, ".workings", "tr > :last-child", 6)
+}
