@@ -1,5 +1,9 @@
 // Nothing under the tabs has to be scrolled to sideways, in a window of any width from 360 up.
 import test_tabs { BrowserTab, css, open_tab, role }
+import ../driving { change_draft_outside, save_as, toggle_lock }
+import ../focus { Topic }
+import ../plain_page { alone }
+import ../rules/models { Model }
 
 with test_tabs
 
@@ -20,4 +24,25 @@ test "the tabs' names, the Use buttons and “Share that day” are all in sight
   expect_within(tab, ".advice", "tbody button", 5)
   tab.click(role(:tab, "Day by day"))
   expect_within(tab, ".workings", "tr > :last-child", 6)
+}
+
+// The layout changes at multiples of 16 pixels, and is tightest at the start of each stretch.
+test "no tab has anything to scroll to sideways, at any width" {
+  set_time_limit(3m)
+  tab = open_tab("/")
+
+  // These make the widest cells: "100%", "Locked" and a long name.
+  change_draft_outside(tab, alone(:dynamo, corrected: Model.all))
+  toggle_lock(tab, :atlas, :distant)
+  save_as(tab, "W".repeat(40))
+  tab.click(role(:tab, each(Topic.all).label))
+  var too_narrow = List<Int>()
+  for width in [360] + List.filled_by(65, step => 368 + 16 * step) + [1400] {
+    tab.resize(width, 800)
+    if tab.overflows_horizontally(css("html, .study, [role=tablist], .data-table")) {
+      too_narrow.push(width)
+    }
+  }
+
+  expect too_narrow == []
 }
