@@ -44,6 +44,9 @@ has no room for it, Restore stays on offer.
 Every tab lists every saved blend, and each save or Restore tries the storage afresh. A message that
 there's no room goes once a blend is saved or deleted, or another tab changes what's stored.
 
+At every width from 360 to 1,400 pixels, the tabs' names and the tables' columns fit without
+scrolling sideways.
+
 ### Locks
 
 Each slider has a lock, which is off at first. A share never changes while its lock is on, and
