@@ -58,9 +58,6 @@ locking or unlocking changes no share and no blend's score.
   lock whose share they change, and leave the others on.
 - A lock is no part of a blend. It isn't saved or sent in a link, it isn't a step for Undo, and a
   reload releases it.
-
-The ticket left these open, and the owner hasn't settled them:
-
 - A slider stops at what the locked shares leave, and the only unlocked slider of a range can't move.
   Pushing against that limit isn't a step for Undo.
 - "Who earns a share" goes by the locks, since it shows what the sliders would do. A curve ends where
@@ -96,6 +93,11 @@ The ticket left these open, and the owner hasn't settled them:
   unsaved one goes with its tab, a reload empties Undo, and there's no Redo. If the stored list is
   damaged, the page says that nothing is saved, and the next save sets the old text aside as
   "blends.unread".
+- A slide's way back is lost if another slider or a switch is changed on the way.
+- A drag that ends where it began may count as a step for Undo.
+- Goals go by the exact score, so a gain that's shown as +12.0% may fall short.
+- Day by day shows no forecasts where no model ran, or no reading had arrived yet.
+- The page isn't made for forced colors, or for widths under 360 pixels.
 
 ## The rules, and what's proved
 
@@ -160,6 +162,8 @@ give on those days, and its place goes by its score on the test days.
 - It's only tested that each button and tab uses the right blend, locks, season and range, and shows
   the answer. The same goes for Load, Undo, the offer to Restore and links, and for the rules that a
   lock isn't a step for Undo and that a reload releases it.
+- It's only tested that scrolling changes no blend, that Undo takes back one step, and that the same
+  blend always shows the same "Errs like the rest". Touch was emulated, and not tried on a phone.
 - Keeping the list in the browser is only tested, so no proof says that a saved blend can't be lost.
   A browser with no room refuses to save.
 - A proved score is an exact count and sum of squares. Turning it into degrees, a gain or a goal is
@@ -181,9 +185,13 @@ every season and range, on generated years that are full of gaps. corrections.te
 that have switches on through saving, loading and links, and compares the first five tabs with the
 plain version. figures.tests uses it to work out the figures that their other page tests expect. Fair
 test is compared with the owner's figures, and with the plain version, which has its own search.
-workbench.tests and collection.tests draw runs of drags, Undos, saves, deletes and restores, and
-check after each step that no blend has been lost. workbench.tests also draws runs with locks, and
-views/mixer.tests has the owner's cases for them.
+
+workbench.tests draws runs of drags, key presses, scrolls, locks and Undos, and collection.tests
+draws runs of saves, deletes and restores in two tabs, with the storage often full. Both check after
+each step that no blend has been lost. views/worth_panel.tests draws ways of reaching a blend, and
+compares "Errs like the rest" with the plain version. views/mixer.tests has the owner's cases for
+locks. In Chromium, gestures.tests swipes, drags and presses keys, and views/study.tests tries each
+tab at widths 16 pixels apart.
 
     stet prove --thorough
     stet test --thorough --scripts
@@ -204,10 +212,11 @@ views/mixer.tests has the owner's cases for them.
 ## The code
 
 site/src/rules has no vars or views. The page's state is in dataset, workbench, collection, fitting
-and focus, beside app.stet, and site/src/views draws it. Changing the recipes or the seed in
-rules/weather.stet changes every score. figures.tests then fails with the new figures, which go into
-the page tests too, and the hints would need another look. Fair test's figures are the owner's, and
-would have to be worked out again with the plain version.
+and focus, beside app.stet, and site/src/views draws it. views/presses.stet takes back a touch that
+turns into a scroll. Changing the recipes or the seed in rules/weather.stet changes every score.
+figures.tests then fails with the new figures, which go into the page tests too, and the hints would
+need another look. Fair test's figures are the owner's, and would have to be worked out again with
+the plain version.
 
 The page uses Stet's look, icons, tabs, dialog, toasts, tooltips, data_table and undo. The
 correlation matrix isn't a data_table, since it's a triangle of buttons with no rows to sort or
