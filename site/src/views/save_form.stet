@@ -12,7 +12,12 @@ pub view SaveForm(blend: Blend, on.saved, suggested_name: Str = "") {
 
   fn submit() {
     if collection.save(@name, blend) is some(problem) {
-      @refused = Complaint { blend, shelf: collection.shelf, was_full: collection.is_full, text: problem }
+      @refused = Complaint {
+        blend,
+        shelf: collection.shelf,
+        was_full: collection.is_full,
+        text: problem,
+      }
     } else {
       @name = ""
       @refused = none
