@@ -109,3 +109,34 @@ test "a day that isn't scored says why" {
   for _ in 0..9 { tab.click("Next day") }
   expect tab.has_text(css("#exclusion"), "a power cut") and figures(tab).ends_with("– – –")
 }
+
+fn turn_to(tab: BrowserTab, date: Int, month: Str) {
+  tab.type("Month", month)
+  for _ in 1..date { tab.click("Next day") }
+  expect shown_date(tab) == "{date} {month}"
+}
+
+test "a lost reading leaves its day unscored, and is counted as lost afterward" {
+  tab = open_days()
+  tab.click("Equal shares")
+  turn_to(tab, 21, "April")
+  expect tab.texts(css("#exclusion"))
+    == ["This day isn't scored for anyone, because the station's reading was lost."]
+  expect figures(tab) == "– 15.8° – 16.2°"
+  for _ in 21..27 { tab.click("Next day") }
+  expect shown_date(tab) == "27 April"
+  expect tab.texts(css(".tally li")) == ["26 had arrived", "2 lost", "5 yet to happen"]
+}
+
+test "two missing models' shares both pass to the others" {
+  tab = open_days()
+  tab.click("Equal shares")
+  turn_to(tab, 20, "May")
+  expect tab.texts(css("#handover"))
+    == ["Cirrus and Dynamo didn't run, so 40% passes to the others, in proportion to their shares."]
+  expect tab.texts(css(".workings tbody tr > :nth-child(4)"))
+    == ["20.5°", "19.6°", "–", "–", "19.9°"]
+  expect tab.texts(css(".workings tbody tr > :last-child"))
+    == ["33.3%", "33.3%", "0.0%", "0.0%", "33.3%"]
+  expect tab.texts(css(".sheet dd"))[1..3] == ["20.0°", "0.0°"]
+}

@@ -75,6 +75,15 @@ test "a save that's refused says why, until the name or the blend changes" {
   expect tab.texts(css("form p")) == ["Another blend has that name."]
 }
 
+test "a name can have 40 characters, not counting the spaces around it" {
+  tab = open_tab("/")
+  save_as(tab, "W".repeat(41))
+  expect tab.texts(css("form p")) == ["Keep the name to 40 characters."]
+  expect tab.stored(:local, "blends") is none
+  save_as(tab, "  {"W".repeat(40)}  ")
+  expect standings(tab)[1] == "2 {"W".repeat(40)} 1.705° −15.8%"
+}
+
 test "a blend isn't said to be saved once it's been deleted" {
   tab = open_with_one_saved()
   save_as(tab, "A better name")
@@ -95,6 +104,38 @@ test "a deleted blend can be restored" {
   expect standings(tab)[0] == "1 Your blend 1.451° +1.4%"
   tab.click("Restore")
   expect standings(tab) == with_one_saved
+}
+
+test "Restore is on offer for ten seconds" {
+  tab = open_tab("/")
+  save_as(tab, "Mine")
+  tab.click("Delete Mine")
+  wait(9s)
+  expect tab.is_visible("Restore")
+  wait(2s)
+  expect not tab.is_visible("Restore")
+  expect tab.texts(css(".name")) == ["Plain average", "Your blend", "Tomorrow = today"]
+}
+
+test "a blend that's been saved again isn't restored" {
+  tab = open_tab("/")
+  save_as(tab, "Mine")
+  tab.click("Delete Mine")
+  save_as(tab, "Again")
+  tab.click("Restore")
+  expect tab.is_visible("This blend is already saved, as “Again”.")
+  expect not tab.is_visible("Restore")
+  expect standings(tab)[1] == "2 Again 1.705° −15.8%"
+  expect tab.texts(css(".name")) == ["Plain average", "Again", "Tomorrow = today"]
+}
+
+test "a delete that the storage refuses says so, and keeps the blend" {
+  tab = open_tab("/")
+  save_as(tab, "Mine")
+  tab.set_storage_full(true)
+  tab.click("Delete Mine")
+  expect tab.is_visible("This browser wouldn't delete “Mine”.") and not tab.is_visible("Restore")
+  expect standings(tab)[1] == "2 Mine 1.705° −15.8%"
 }
 
 test "restoring keeps both blends when another has taken the name since" {

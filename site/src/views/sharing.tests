@@ -1,5 +1,6 @@
 import test_tabs { BrowserTab, css, open_tab }
 import ../driving { add_elder, near_shares, save_as, shown_error, standings }
+import ../plain_page { alone }
 
 with test_tabs
 
@@ -38,6 +39,17 @@ test "a shared blend can be tried without saving it" {
   tab = open_tab(link_to_odd_couple())
   tab.click("Put it on the sliders")
   expect near_shares(tab) == "80% 0% 0% 0% 20%" and tab.count(css("dialog[open]")) == 0
+}
+
+test "a shared blend that's turned down leaves no trace" {
+  link: Href = "/?blend={json.encode(Saved { name: "Sent", blend: alone(:cirrus) })}"
+  tab = open_tab("{link}")
+  tab.click("Not now")
+  expect near_shares(tab) == "100% 0% 0% 0% 0%"
+  tab.reload()
+  expect tab.count(css("dialog[open]")) == 0
+  tab.click("Leaderboard")
+  expect tab.texts(css(".name")) == ["Plain average", "Your blend", "Tomorrow = today"]
 }
 
 test "a link that's been cut short says so" {

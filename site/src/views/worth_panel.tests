@@ -40,6 +40,15 @@ test "taking the advice gives the error that it promised, in that range alone" {
   expect tab.is_disabled("Give Cirrus 65%")
 }
 
+test "the advice can be sorted, and each row keeps its own button" {
+  tab = open_tab("/")
+  tab.click("Error there")
+  expect tab.texts(css(".advice tbody tr > :is(:first-child, :nth-child(5))")).join(" ")
+    == "Elder 1.70° Atlas 1.71° Dynamo 1.90° Cirrus 2.01° Boreal 2.03°"
+  tab.click(css(".advice tbody tr:nth-child(3) button", text: "Use 25%"))
+  expect distant_shares(tab) == "75% 0% 0% 25% 0%" and tab.texts(css(".headline dd"))[1] == "1.90°"
+}
+
 test "a slider that's pushed to 100 keeps its curve, and brings its range into view" {
   tab = open_tab("/")
   tab.type("Elder, near", "100")
