@@ -1,9 +1,10 @@
-// The blend that's on the sliders, and its locks.
+// The blend that's on the sliders, its locks, and what counts as one step for Undo.
 import storage
 import extra/undo
 import ./dataset
+import ./focus
 import ./rules/blend { Blend }
-import ./rules/models { Model, Range }
+import ./rules/models { Lead, Model, Range }
 import ./rules/shares { Percent, Shares }
 import ./rules/sliders { Sliders }
 
@@ -17,29 +18,37 @@ live draft = storage.slot(
   on.outside_change: follow_draft(),
 )
 
-// The draft can change under this page, as when Back returns to it after a link was opened in its
-// tab. So the sliders are a var of their own, and such a change is loaded like any other.
-pub var sliders = Sliders(@draft.value)
-pub live blend = @sliders.blend
-pub live score = dataset.contest.score(:blend(@blend))
-
 // The slider that was moved last, and the shares from before it began to move. Every move starts
 // again from those, so rounding doesn't build up, and sliding to 100 and back loses nothing.
 data Grip { range: Range, model: Model, before: Shares }
-var grip: Grip? = none
 
-pub type Means = pointer | keys
+type Means = pointer | keys
 
-// That slider's next move is part of the same step for Undo if it's made by the same means.
-var open_step: Means? = none
+// All that changing the blend can change. It's one value, so that a scroll takes all of it back.
+data Bench {
+  sliders: Sliders,
+  history: undo.History<Blend>,
+  grip: Grip? = none,
+  // The gripped slider's next move joins the last step for Undo if it's made by this means.
+  joining_means: Means? = none,
+}
 
-var history = undo.History<Blend>.new()
-pub live can_undo = @history.can_undo()
+// The draft can change under this page, as when Back returns to it after a link was opened in its
+// tab. So the bench has a blend of its own, and such a change is loaded like any other.
+var bench = Bench { sliders: Sliders(@draft.value), history: undo.History<Blend>.new() }
+
+pub live sliders = @bench.sliders
+pub live blend = @sliders.blend
+pub live score = dataset.contest.score(:blend(@blend))
+pub live can_undo = @bench.history.can_undo()
+
+// The curves are slow to work out, so they follow this and not the whole bench.
+live grip = @bench.grip
 
 fn follow_draft() { load(@draft.value) }
 
 fn show(next: Blend) {
-  @sliders.show(next)
+  @bench.sliders.show(next)
   @draft.set(next)
 }
 
@@ -57,35 +66,18 @@ pub fn start_of_slide(range: Range, model: Model) -> Blend {
   @sliders.start_of_slide(range, model, shares_before(range, model))
 }
 
-pub fn slide(range: Range, model: Model, share: Percent, means: Means) {
-  start = start_of_slide(range, model).shares(range)
-  next = @sliders.slid(range, model, share, start)
+pub fn toggle_lock(range: Range, model: Model) { @bench.sliders.toggle_lock(range, model) }
 
-  // A slider that the locks have stopped leaves nothing to undo.
-  if next == @blend { return }
-  if held_shares(range, model) is none or @open_step != means { @history.record(@blend) }
-  @grip = Grip { range, model, before: start }
-  @open_step = means
-  show(next)
-}
-
-// Makes this slider's next move a new step for Undo.
-pub fn end_step(range: Range, model: Model) {
-  if held_shares(range, model) is not none { @open_step = none }
-}
-
-// Puts a slider at `share`, as a step of its own for Undo.
-pub fn jump(range: Range, model: Model, share: Percent) {
-  load(@sliders.slid(range, model, share, shares_before(range, model)))
-}
-
-pub fn toggle_lock(range: Range, model: Model) { @sliders.toggle_lock(range, model) }
-
+// Puts another blend on the sliders, as a step of its own for Undo.
 pub fn load(next: Blend) {
   if next == @blend { return }
-  @history.record(@blend)
-  @grip = none
+  @bench.history.record(@blend)
+  @bench.grip = none
   show(next)
+}
+
+pub fn jump(range: Range, model: Model, share: Percent) {
+  load(@sliders.slid(range, model, share, shares_before(range, model)))
 }
 
 pub fn set_correction(model: Model, is_on: Bool) { load(@blend.with_correction(model, is_on)) }
@@ -94,23 +86,92 @@ pub fn share_equally() { load(@blend.with_equal_shares()) }
 
 pub fn go_back() {
   var earlier = copy @blend
-  @history.undo(edit earlier)
-  @grip = none
+  @bench.history.undo(edit earlier)
+  @bench.grip = none
   show(earlier)
 }
 
-// All that moving a slider can change.
-pub type Snapshot { sliders: Sliders, grip: Grip?, open_step: Means?, history: undo.History<Blend> }
+// Follows what's done to one slider. A drag is one step for Undo, and so is a run of key presses. A
+// touch that turns into a scroll is no step at all.
+pub helper gestures(range: Range, model: Model) {
+  var means = Means.pointer
 
-pub fn snapshot() -> Snapshot {
-  Snapshot { sliders: @sliders, grip: @grip, open_step: @open_step, history: @history }
+  // In a slanting scroll, Chromium goes on moving the slider until the finger lifts.
+  var is_scrolling = false
+
+  pub fn press(pointer: Int) {
+    (@means, @is_scrolling) = (:pointer, false)
+    remember_press(pointer)
+    separate_steps(range, model)
+  }
+
+  pub fn release(pointer: Int) { forget_press(pointer) }
+
+  pub fn begin_scroll(pointer: Int) {
+    @is_scrolling = true
+    take_back_press(pointer)
+  }
+
+  pub fn end_touch() { @is_scrolling = false }
+
+  pub fn press_key(key: Str) {
+    if moves_a_slider(key) { (@means, @is_scrolling) = (:keys, false) }
+  }
+
+  pub fn release_key() { @means = :pointer }
+
+  pub fn leave() { separate_steps(range, model) }
+
+  pub fn move_to(share: Percent) {
+    if @is_scrolling { return }
+    slide(range, model, share, @means)
+    focus.show_range(range)
+  }
 }
 
-// Unlike Undo, this leaves no trace of what has happened since.
-pub fn rewind(earlier: Snapshot) {
-  @sliders = earlier.sliders
-  @grip = earlier.grip
-  @open_step = earlier.open_step
-  @history = earlier.history
-  @draft.set(earlier.sliders.blend)
+fn moves_a_slider(key: Str) -> Bool {
+  key.starts_with("Arrow") or key is "Home" | "End" | "PageUp" | "PageDown"
+}
+
+fn slide(range: Range, model: Model, share: Percent, means: Means) {
+  start = start_of_slide(range, model).shares(range)
+  next = @sliders.slid(range, model, share, start)
+
+  // A slider that the locks have stopped leaves nothing to undo.
+  if next == @blend { return }
+
+  joins_last_step = held_shares(range, model) is not none and @bench.joining_means == means
+  if not joins_last_step { @bench.history.record(@blend) }
+  @bench.grip = Grip { range, model, before: start }
+  @bench.joining_means = means
+  show(next)
+}
+
+// Keeps this slider's next move from joining the last step. The slider stays gripped.
+fn separate_steps(range: Range, model: Model) {
+  if held_shares(range, model) is not none { @bench.joining_means = none }
+}
+
+// A browser moves a slider as soon as a finger lands on it, before it knows whether the touch is a
+// scroll. So each press remembers how things stood, until it ends or is taken back.
+data Press { pointer: Int, bench: Bench, lead: Lead }
+
+// The oldest is first.
+var presses: List<Press> = []
+
+fn remember_press(pointer: Int) {
+  forget_press(pointer)
+  @presses.push(Press { pointer, bench: @bench, lead: focus.lead })
+}
+
+fn forget_press(pointer: Int) { @presses.retain(press => press.pointer != pointer) }
+
+// Unlike Undo, this leaves no trace. Later presses are taken back with this one, since what they
+// remember has its change in it.
+fn take_back_press(pointer: Int) {
+  at = @presses.find_where(press => press.pointer == pointer) else return
+  @bench = @presses[at].bench
+  @draft.set(@blend)
+  focus.show_lead(@presses[at].lead)
+  @presses.truncate(at)
 }

@@ -5,9 +5,9 @@ import ../dataset
 import ../focus
 import ../rules/bias { window_days }
 import ../rules/models { Model, Range }
-import ../workbench { Means }
+import ../rules/shares { Percent }
+import ../workbench
 import ./parts { ModelName, ShareBar }
-import ./presses
 import ./save_form { SaveForm }
 import ./words { error_text }
 
@@ -75,48 +75,19 @@ view Channel(model: Model) {
   </div>
 }
 
-fn moves_a_slider(key: Str) -> Bool {
-  key.starts_with("Arrow") or key is "Home" | "End" | "PageUp" | "PageDown"
-}
-
 view ShareSlider(model: Model, range: Range) {
   live share = workbench.blend.shares(range).of(model)
   live is_locked = workbench.sliders.is_locked(range, model)
-  var means = Means.pointer
-
-  // In a slanting scroll, Chromium goes on moving the slider until the finger lifts.
-  var is_scrolling = false
 
   <div class="slider">
-    <input
-      type="range"
-      min="0"
-      max="100"
+    <SliderInput
+      model={model}
+      range={range}
+      share={@share}
       aria-label="{model.label}, {range.name}"
       aria-valuetext={if @is_locked { "{@share}%, locked" } else { "{@share}%" }}
       disabled={@is_locked}
       style.--filled="{@share}%"
-      value={@share}
-      on.pointerdown={
-        (@means, @is_scrolling) = (:pointer, false)
-        presses.begin(event.id)
-        workbench.end_step(range, model)
-      }
-      on.pointerup={presses.end(event.id)}
-      on.pointercancel={
-        @is_scrolling = true
-        presses.take_back(event.id)
-      }
-      on.touchend={@is_scrolling = false}
-      on.touchcancel={@is_scrolling = false}
-      on.keydown={if moves_a_slider(event.key) { (@means, @is_scrolling) = (:keys, false) }}
-      on.keyup={@means = :pointer}
-      on.blur={workbench.end_step(range, model)}
-      on.input={
-        if @is_scrolling { return }
-        workbench.slide(range, model, value, @means)
-        focus.show_range(range)
-      }
     />
     <button
       class="lock plain"
@@ -134,4 +105,26 @@ view ShareSlider(model: Model, range: Range) {
       </span>
     </button>
   </div>
+}
+
+// Passes the browser's events on to the workbench, which decides what they mean.
+view SliderInput(model: Model, range: Range, share: Percent, ...input) {
+  live gestures = workbench.gestures(range, model)
+
+  <input
+    type="range"
+    min="0"
+    max="100"
+    value={share}
+    on.input={@gestures.move_to(value)}
+    on.pointerdown={@gestures.press(event.id)}
+    on.pointerup={@gestures.release(event.id)}
+    on.pointercancel={@gestures.begin_scroll(event.id)}
+    on.touchend={@gestures.end_touch()}
+    on.touchcancel={@gestures.end_touch()}
+    on.keydown={@gestures.press_key(event.key)}
+    on.keyup={@gestures.release_key()}
+    on.blur={@gestures.leave()}
+    ...
+  />
 }
