@@ -1,6 +1,5 @@
 // The saved blends, which every tab of this browser shares.
 import storage
-import widgets/toasts
 import ./rules/blend { Blend }
 import ./rules/shelf { Refusal, Saved, Shelf, longest_name }
 
@@ -11,9 +10,13 @@ live writer = storage.slot("blends", Shelf(), shows_notice: false)
 
 pub live shelf = @reader.value
 
-// Whether the last write found no room. That's no longer known once another tab changes anything.
-pub var is_full = false
-live other_tabs = storage.watch("", on.outside_change: @is_full = false)
+// Whether this tab's last write found no room. That's forgotten once another tab changes anything.
+pub var was_write_refused = false
+live other_tabs = storage.watch("", on.outside_change: @was_write_refused = false)
+
+// All that this tab knows of the storage. What was said about one state may be false of the next.
+pub type StorageState { shelf: Shelf, was_write_refused: Bool }
+pub live state = StorageState { shelf: @shelf, was_write_refused: @was_write_refused }
 
 fn newest_shelf() -> Shelf {
   @reader.read_again()
@@ -23,9 +26,9 @@ fn newest_shelf() -> Shelf {
 // Returns whether there was room. If there wasn't, nothing has changed.
 fn write(next: Shelf) -> Bool {
   @writer.set(next)
-  @is_full = @writer.has_failed
+  @was_write_refused = @writer.has_failed
   @reader.read_again()
-  not @is_full
+  not @was_write_refused
 }
 
 // Returns why the blend wasn't saved, or none if it was.
@@ -35,6 +38,21 @@ pub fn save(name: Str, blend: Blend) -> Text? {
   if write(next) { none } else { "This browser has no room to save it." }
 }
 
+// Returns whether the storage let it go.
+pub fn remove(saved: Saved) -> Bool {
+  var next = newest_shelf()
+  next.remove(saved)
+  write(next)
+}
+
+pub type Restoration = restored(name: Text) | refused(reason: Text) | no_room
+
+pub fn restore(deleted: Saved) -> Restoration {
+  var next = newest_shelf()
+  name = next.restore(deleted) catch refusal { return :refused(explain(refusal)) }
+  if write(next) { :restored(name) } else { :no_room }
+}
+
 fn explain(refusal: Refusal) -> Text {
   match refusal {
     :no_name => "Give the blend a name first."
@@ -42,53 +60,4 @@ fn explain(refusal: Refusal) -> Text {
     :name_taken => "Another blend has that name."
     :already_saved(name) => "This blend is already saved, as “{name}”."
   }
-}
-
-pub action delete(saved: Saved) {
-  overlap if running
-
-  var next = newest_shelf()
-  next.remove(saved)
-  if not write(next) {
-    toasts.show("This browser wouldn't delete “{saved.name}”.", kind: :warning)
-    return
-  }
-
-  offer = "Deleted “{saved.name}”."
-  if not await toasts.show_with_button(offer, "Restore") { return }
-
-  // This action has the only copy, so the offer stands until the blend is back or is given up.
-  while not restore(saved) {
-    is_wanted = await offer_while_full(saved)
-      else await toasts.show_with_button(offer, "Restore", duration: 0s)
-    if not is_wanted { return }
-  }
-}
-
-// Returns whether Restore was pressed again, or none if room may have been freed first.
-fn offer_while_full(deleted: Saved) -> Bool? {
-  problem = "This browser has no room for “{deleted.name}”."
-  await race(
-    () => some(await toasts.show_with_button(problem, "Restore", kind: :warning, duration: 0s)),
-    () => {
-      await until not @is_full
-      none
-    },
-  )
-}
-
-// Returns whether the blend is among the saved ones again.
-fn restore(deleted: Saved) -> Bool {
-  var next = newest_shelf()
-  name = next.restore(deleted) catch refusal {
-    toasts.show(explain(refusal))
-    return true
-  }
-
-  if not write(next) { return false }
-  if name != deleted.name {
-    toasts.show("Another blend has that name, so it's back as “{name}”.")
-  }
-
-  true
 }

@@ -4,6 +4,7 @@ import icons { Icon }
 import extra/data_table
 import ../collection
 import ../dataset
+import ../deleting
 import ../focus
 import ../rules/calendar { Season }
 import ../rules/contest { Scope }
@@ -155,7 +156,7 @@ view Actions(saved: Saved) {
       class="ghost icon small"
       aria-label="Delete {saved.name}"
       data-tip="Delete"
-      on.click={collection.delete(saved)}
+      on.click={deleting.delete(saved)}
     >
       <Icon name={icons.trash_2}/>
     </button>

@@ -1,10 +1,9 @@
 // Asks for a name, and saves a blend under it.
-import ../collection
+import ../collection { StorageState }
 import ../rules/blend { Blend }
-import ../rules/shelf { Shelf }
 
 // A complaint is about one blend and the storage as it stood, so it goes when either changes.
-data Complaint { blend: Blend, shelf: Shelf, was_full: Bool, text: Text }
+data Complaint { blend: Blend, storage: StorageState, text: Text }
 
 pub view SaveForm(blend: Blend, on.saved, suggested_name: Str = "") {
   var name: Text = suggested_name
@@ -12,12 +11,7 @@ pub view SaveForm(blend: Blend, on.saved, suggested_name: Str = "") {
 
   fn submit() {
     if collection.save(@name, blend) is some(problem) {
-      @refused = Complaint {
-        blend,
-        shelf: collection.shelf,
-        was_full: collection.is_full,
-        text: problem,
-      }
+      @refused = Complaint { blend, storage: collection.state, text: problem }
     } else {
       @name = ""
       @refused = none
@@ -36,8 +30,7 @@ pub view SaveForm(blend: Blend, on.saved, suggested_name: Str = "") {
     <button class="primary">"Save"</button>
     if @refused is some(complaint)
         and complaint.blend == blend
-        and complaint.shelf == collection.shelf
-        and complaint.was_full == collection.is_full {
+        and complaint.storage == collection.state {
       <p role="alert">{complaint.text}</p>
     }
   </form>
