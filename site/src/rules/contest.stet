@@ -174,27 +174,3 @@ pub fn Contest.squares_by_day(self, entrant: Entrant, scope: Scope) -> List<Int>
 
   sums
 }
-
-pub data Standing { place: Int, score: Score }
-
-// Returns a standing for each entrant, in the entrants' order. Equal scores share a place.
-pub fn Contest.rank(self, entrants: [Entrant], scope: Scope) -> List<Standing> {
-  claim result.size == entrants.size
-
-  // An entrant's score doesn't depend on who else has entered.
-  claim every i, standing in result { standing.score == @score(entrants[i], scope: scope) }
-  claim every standing in result {
-    standing.place == 1 + result.count(other => other.score.squares < standing.score.squares)
-  }
-
-  // Nobody is scored on fewer forecasts than anyone else.
-  claim every a in result {
-    every b in result { a.score.count == b.score.count }
-  }
-
-  scores = entrants.map(entrant => @score(entrant, scope: scope))
-  scores.map(score => Standing {
-    place: 1 + scores.count(other => other.squares < score.squares),
-    score,
-  })
-}

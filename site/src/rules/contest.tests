@@ -1,5 +1,4 @@
 import ./blend { Blend }
-import ./briefing { plain_average }
 import ./fixtures { steady_year }
 import ./models { Model }
 import ./year { Reading }
@@ -50,20 +49,6 @@ test "a reading that arrives at the cutoff is for tuning, and a forecast issued 
 
   expect days[0] == [6, 8, 9, 10]
   expect days[1] == [16, 18]
-}
-
-test "a blend can't sit out a hard day by backing a model that's missing" {
-  var year = steady_year(8, [10; 5])
-  year.days[7].forecasts = [[190, 190, none, 190, 190]; 6]
-  standings = Contest(year).rank([alone(:cirrus), alone(:atlas)], Scope {})
-  expect standings
-    == List.filled(2, Standing { place: 1, score: Score { count: 12, squares: 49_200 } })
-}
-
-test "equal scores share a place, and the next place is skipped" {
-  contest = Contest(steady_year(8, [10, -10, 30, 20, 25]))
-  entrants = [alone(:cirrus), alone(:atlas), :blend(plain_average), alone(:boreal), :persistence]
-  expect contest.rank(entrants, Scope {}).map(standing => standing.place) == [5, 2, 4, 2, 1]
 }
 
 expect Score { count: 1, squares: 9 }.gain_over(Score { count: 1, squares: 16 }).is_near(25.0, 1e-9)

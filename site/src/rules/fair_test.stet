@@ -1,11 +1,11 @@
 // The fair test, in which everyone is ranked on days that the fitted blend wasn't tuned on.
-import fields
 import ./blend { Blend }
 import ./briefing { Entrant }
 import ./calendar { Month }
 import ./contest { Contest, Period, Scope, Score, Trial }
 import ./lineup { Rival, leaderboard_rivals }
-import ./rulebook { entered_as, falls_in, is_score_of, is_scored, wins_on }
+import ./ranking { Placing, ranked }
+import ./rulebook { entered_as, falls_in, is_ranking, is_score_of, is_scored, wins_on }
 import ./shelf { Shelf }
 
 // December would leave nothing to test on.
@@ -87,23 +87,9 @@ fn days_won(contest: Contest, entrant: Entrant, cutoff: Size) -> Size {
   won
 }
 
-pub data Ranked { place: Int, outcome: Outcome }
-pub Ranked is fields.Fields
+pub fn test_day_placings(outcomes: [Outcome]) -> List<Placing<Outcome>> {
+  claim is_permutation(result.map(placing => placing.entry), outcomes) and is_ranking(result)
+  claim every placing in result { placing.score == placing.entry.test }
 
-// Orders the outcomes by the test days, best first. Those that tie stay in the order they were
-// given.
-pub fn ranked(outcomes: [Outcome]) -> List<Ranked> {
-  claim is_permutation(result.map(row => row.outcome), outcomes)
-  claim every i in 1..result.size {
-    result[i - 1].outcome.test.squares <= result[i].outcome.test.squares
-  }
-
-  claim every row in result {
-    row.place == 1 + outcomes.count(other => other.test.squares < row.outcome.test.squares)
-  }
-
-  outcomes.sorted_by(outcome => outcome.test.squares).map(outcome => Ranked {
-    place: 1 + outcomes.count(other => other.test.squares < outcome.test.squares),
-    outcome,
-  })
+  ranked(outcomes, outcome => outcome.test)
 }

@@ -29,8 +29,8 @@ test "only the test days decide the places, and equal sums share one" {
   var year = steady_year(14, [0, 10, 20, 30, 40])
   for day in 12..14 { year.days[day].forecasts = [[140, 120, 110, 90, 130]; 6] }
   contest = Contest(year)
-  rows = ranked(Model.all.map(model => Outcome(contest, :model(model), 6)))
-  expect rows.map(row => "{row.place} {row.outcome.rival.label()}")
+  rows = test_day_placings(Model.all.map(model => Outcome(contest, :model(model), 6)))
+  expect rows.map(row => "{row.place} {row.entry.rival.label()}")
     == ["1 Cirrus", "1 Dynamo", "3 Boreal", "4 Elder", "5 Atlas"]
 }
 

@@ -1,9 +1,10 @@
 // The entrants that the page compares, with their names.
 import ./blend { Blend }
 import ./briefing { Entrant, plain_average }
-import ./contest { Contest, Scope, Score }
+import ./contest { Contest, Scope }
 import ./models { Model }
-import ./rulebook { entered_as, is_score_of }
+import ./ranking { Placing, ranked }
+import ./rulebook { entered_as, is_ranking, is_score_of }
 import ./shelf { Saved, Shelf }
 
 pub type Rival = draft(Blend) | saved(Saved) | fitted(Blend) | average | persistence | model(Model)
@@ -45,44 +46,22 @@ pub fn leaderboard_rivals(shelf: Shelf, draft: Blend) -> List<Rival> {
   all
 }
 
-pub data Placing { rival: Rival, place: Int, score: Score }
-
-// Ranks the rivals, best first. Those that tie stay in the order that they were given.
-pub fn placings(contest: Contest, rivals: [Rival], scope: Scope) -> List<Placing> {
-  claim result.size == rivals.size
-  claim every rival in rivals {
-    any placing in result { placing.rival == rival }
-  }
-
-  claim is_permutation(result.map(placing => placing.rival), rivals)
+// Ranks the rivals on one part of the contest.
+pub fn placings(contest: Contest, rivals: [Rival], scope: Scope) -> List<Placing<Rival>> {
+  claim is_permutation(result.map(placing => placing.entry), rivals) and is_ranking(result)
 
   // Each score is the one that the rival's own settings earn, on days that the year alone decides.
   claim every placing in result {
-    is_score_of(contest.year, entered_as(placing.rival), scope, placing.score)
+    is_score_of(contest.year, entered_as(placing.entry), scope, placing.score)
   }
 
-  claim every placing in result {
-    placing.score == contest.score(placing.rival.entrant(), scope: scope)
-  }
-
-  claim every placing in result {
-    placing.place == 1 + result.count(other => other.score.squares < placing.score.squares)
-  }
-
-  // Nobody is placed level with or behind a worse forecaster, or is scored on fewer forecasts.
+  // Nobody is placed level with or behind a worse forecaster, or is scored on fewer forecasts. This
+  // is the harm that the rules above are there to prevent, so it's stated without them.
   claim every a in result {
     every b in result {
       a.score.count == b.score.count and (a.place < b.place) == (a.score.squares < b.score.squares)
     }
   }
 
-  claim every i in 1..result.size { result[i - 1].score.squares <= result[i].score.squares }
-
-  standings = contest.rank(rivals.map(rival => rival.entrant()), scope)
-  var placed = List.filled_by(rivals.size, i => {
-    Placing { rival: rivals[i], place: standings[i].place, score: standings[i].score }
-  })
-
-  placed.sort_by(placing => placing.score.squares)
-  placed
+  ranked(rivals, rival => contest.score(rival.entrant(), scope: scope))
 }

@@ -1,9 +1,25 @@
-// Checks the whole scoring against the plain version, on generated years.
+// Checks rankings by hand, and the whole scoring against the plain version on generated years.
 import ./calendar { Season }
-import ./fixtures { Choices, ragged_year }
+import ./contest { Score }
+import ./fixtures { Choices, ragged_year, steady_year }
 import ./models { Range }
 import ./plain_model { blend_squares, days_in, persistence_squares, scored_rows, within }
 import ./shares { Shares }
+
+test "a blend can't sit out a hard day by backing a model that's missing" {
+  var year = steady_year(8, [10; 5])
+  year.days[7].forecasts = [[190, 190, none, 190, 190]; 6]
+  rivals: List<Rival> = [:model(:cirrus), :model(:atlas)]
+  expect placings(Contest(year), rivals, Scope {})
+    == rivals.map(entry => Placing { entry, place: 1, score: Score { count: 12, squares: 49_200 } })
+}
+
+test "equal scores share a place, and the next place is skipped" {
+  contest = Contest(steady_year(8, [10, -10, 30, 20, 25]))
+  rivals: List<Rival> = [:model(:cirrus), :model(:atlas), :average, :model(:boreal), :persistence]
+  expect placings(contest, rivals, Scope {}).map(it => "{it.place} {it.entry.label()}")
+    == ["1 Tomorrow = today", "2 Atlas", "2 Boreal", "4 Plain average", "5 Cirrus"]
+}
 
 test "scores match a plain version" (seed: u32, choices: Choices) {
   (year, blend) = (ragged_year(45, seed), choices.blend())
@@ -39,7 +55,7 @@ test "every season and range of a whole year is ranked as the plain version rank
       rows = within(all_rows, season: season, range: range)
       squares = blends.map(blend => blend_squares(rows, blend)) + [persistence_squares(rows)]
       expected = List.filled_by(rivals.size, i => Placing {
-        rival: rivals[i],
+        entry: rivals[i],
         place: 1 + squares.count(other => other < squares[i]),
         score: Score { count: rows.size, squares: squares[i] },
       })

@@ -7,6 +7,7 @@ import ./calendar { Season }
 import ./contest { Period, Scope, Score }
 import ./lineup { Rival }
 import ./models { Lead, Model, Range }
+import ./ranking { Placing }
 import ./shares { Shares }
 import ./year { Year }
 
@@ -176,6 +177,14 @@ pub spec fn is_score_of(year: Year, entrant: Entrant, scope: Scope, score: Score
   (days, leads) = (days_scored(year, scope), leads_in(scope.range))
   score.count == days.size * leads.size
     and score.squares == days.sum(day => leads.sum(lead => squared(year, entrant, day, lead)))
+}
+
+// The best is first. A place is one more than the number who did better, so equal sums share one.
+pub spec fn is_ranking<T>(placings: [Placing<T>]) -> Bool {
+  (every i in 1..placings.size { placings[i - 1].score.squares <= placings[i].score.squares })
+    and every placing in placings {
+      placing.place == 1 + placings.count(other => other.score.squares < placing.score.squares)
+    }
 }
 
 pub spec fn is_in_tens(shares: Shares) -> Bool {

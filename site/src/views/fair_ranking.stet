@@ -4,7 +4,7 @@ import ../collection
 import ../dataset
 import ../fitting
 import ../rules/contest { Score }
-import ../rules/fair_test { Outcome, fair_rivals, ranked }
+import ../rules/fair_test { Outcome, fair_rivals, test_day_placings }
 import ../rules/lineup { Rival }
 import ../workbench
 import ./leaderboard { Name, id_of }
@@ -19,7 +19,7 @@ pub view FairRanking() {
   live others = @rivals.filter(rival => rival is not :draft(_))
   live settled = @others.map(rival => outcome_of(rival))
   live own = @rivals.filter(rival => rival is :draft(_)).map(rival => outcome_of(rival))
-  live rows = ranked(@settled + @own)
+  live rows = test_day_placings(@settled + @own)
   live average = outcome_of(:average)
   live columns = [
     data_table.column("name", "Blend", cell_class: "wrap", has_data: false),
@@ -27,11 +27,11 @@ pub view FairRanking() {
     data_table.column("test", "Test days", numeric: true, has_data: false),
     data_table.column("won", "Days won", numeric: true, has_data: false),
   ]
-  live table = data_table.table(@rows, row => id_of(row.outcome.rival), @columns)
+  live table = data_table.table(@rows, row => id_of(row.entry.rival), @columns)
 
   // Its row may be on another page.
   if @table.page_count > 1
-      and @rows.first_where(row => row.outcome.rival is :fitted(_)) is some(fitted) {
+      and @rows.first_where(row => row.entry.rival is :fitted(_)) is some(fitted) {
     <p id="fitted-place">"The fitted blend has place {fitted.place} of {@rows.size}."</p>
   }
   <data_table.Table
@@ -42,10 +42,10 @@ pub view FairRanking() {
   >
     view cell(row, field) {
       match field {
-        "name" => <Name rival={row.outcome.rival} place={row.place}/>
-        "tuning" => <Figures score={row.outcome.tuning} average={@average.tuning}/>
-        "test" => <Figures score={row.outcome.test} average={@average.test} class="deciding"/>
-        else => <span class="won">"{row.outcome.days_won}"</span>
+        "name" => <Name rival={row.entry.rival} place={row.place}/>
+        "tuning" => <Figures score={row.entry.tuning} average={@average.tuning}/>
+        "test" => <Figures score={row.entry.test} average={@average.test} class="deciding"/>
+        else => <span class="won">"{row.entry.days_won}"</span>
       }
     }
   </data_table.Table>

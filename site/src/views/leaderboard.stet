@@ -26,9 +26,9 @@ fn rows_in(scope: Scope) -> List<Row> {
   average = dataset.contest.score(Rival.average.entrant(), scope: scope)
   rivals = leaderboard_rivals(collection.shelf, workbench.blend)
   placings(dataset.contest, rivals, scope).map(it => Row {
-    rival: it.rival,
+    rival: it.entry,
     place: it.place,
-    name: it.rival.label(),
+    name: it.entry.label(),
     error: it.score.error(),
     gain: it.score.gain_over(average),
   })

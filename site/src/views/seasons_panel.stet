@@ -3,8 +3,9 @@ import icons { Icon }
 import ../dataset
 import ../rules/calendar { Season }
 import ../rules/contest { Scope }
-import ../rules/lineup { Placing, Rival, placings }
+import ../rules/lineup { Rival, placings }
 import ../rules/models { Model, Range }
+import ../rules/ranking { Placing }
 import ../workbench
 import ./bars { Bar, Bars }
 import ./parts { GainBadge, RangeFilter }
@@ -41,7 +42,7 @@ pub view SeasonsPanel() {
   </p>
 }
 
-view Card(season: Season, ranked: [Placing], longest: F64) {
+view Card(season: Season, ranked: [Placing<Rival>], longest: F64) {
   <section class="season {season.name}" aria-label={season.label}>
     <header>
       <SeasonIcon season={season}/>
@@ -49,13 +50,13 @@ view Card(season: Season, ranked: [Placing], longest: F64) {
         <h3>{season.label}</h3>
         <p class="note">"{season.months} · {dataset.contest.day_count(season: season)} days"</p>
       </div>
-      if ranked.first_where(placing => placing.rival is :draft(_)) is some(own)
-          and ranked.first_where(placing => placing.rival is :average) is some(average) {
+      if ranked.first_where(placing => placing.entry is :draft(_)) is some(own)
+          and ranked.first_where(placing => placing.entry is :average) is some(average) {
         <GainBadge score={own.score} average={average.score} class="end"/>
       }
     </header>
     <Bars
-      bars={ranked.map(it => Bar { rival: it.rival, label: it.rival.label(), score: it.score })}
+      bars={ranked.map(it => Bar { rival: it.entry, label: it.entry.label(), score: it.score })}
       longest={longest}
     />
   </section>
