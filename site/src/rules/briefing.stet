@@ -14,13 +14,6 @@ pub fn briefing_for(year: Year, day: Size, lead: Lead) -> Briefing? {
   claim (result is not none) == can_be_forecast(year, day, lead)
   claim if result is some(briefing) { is_briefing_for(briefing, year, day, lead) }
 
-  // A model only counts as missing if it really gave no forecast.
-  claim if result is some(briefing) {
-    briefing.lead == lead and every model: Model {
-      briefing.panel.call(model)?.forecast == year.forecast(day, lead, model)
-    }
-  }
-
   issued = day - lead
   calls = calls_for(year, day, lead)
   if calls.all(call => call is none) { return none }
@@ -29,6 +22,7 @@ pub fn briefing_for(year: Year, day: Size, lead: Lead) -> Briefing? {
 }
 
 // Whether a briefing has each model's forecast, and the biases and the reading of the day of issue.
+// A model only counts as missing if it really gave no forecast.
 pub spec fn is_briefing_for(briefing: Briefing, year: Year, day: Int, lead: Lead) -> Bool {
   briefing.lead == lead
     and latest(year, day - lead) == briefing.latest_high

@@ -31,15 +31,6 @@ spec fn are_trials_on(year: Year, day: Int, trials: [Trial]) -> Bool {
 
 // A day has a trial at every lead or at none, so that near and distant scores cover the same days.
 pub fn trials_on(year: Year, day: Size) -> List<Trial> {
-  spec is_complete = year.reading(day) is not none
-    and every lead in 1..=longest_lead { briefing_for(year, day, lead) is not none }
-  claim result.size == if is_complete { longest_lead } else { 0 }
-  claim every i, trial in result {
-    trial.day == day
-      and trial.high == year.reading(day)?.high
-      and trial.briefing == briefing_for(year, day, i + 1)
-  }
-
   claim are_trials_on(year, day, result)
 
   reading = year.reading(day) else return []
@@ -78,6 +69,7 @@ pub type Contest {
   claim add_up(@year.days.size, @trials, @year)
 
 pub fn Contest.new(year: Year) -> Contest {
+  // The type's claims say what the trials add up to. Only this says that they're in order.
   claim result.trials == range_list(0, year.days.size).flat_map(day => trials_on(year, day))
   claim identical(result.year, year)
 
@@ -145,9 +137,6 @@ pub fn squared_miss(trial: Trial, entrant: Entrant) -> Int {
 
 pub fn Contest.score(self, entrant: Entrant, scope: Scope = Scope {}) -> Score {
   claim is_score_of(@year, entrant, scope, result)
-  claim result.count == @trials.count(trial => scope.covers(trial))
-  claim result.squares
-    == @trials.sum(trial => if scope.covers(trial) { squared_miss(trial, entrant) } else { 0 })
 
   var count = 0, squares = 0
   for trial in @trials {
