@@ -11,7 +11,7 @@ import ../rules/fair_test { cutoff_after, tuning_months }
 import ./axis { Axis, Frame, Point, Tick }
 import ./day_charts { Band }
 import ./plot { Plot, Stroke }
-import ./words { signed }
+import ./words { percent_text }
 
 data Gains { month: Month, tuning: F64, test: F64 }
 Gains is fields.Fields
@@ -31,7 +31,7 @@ pub view Lesson() {
 
   <p id="lesson" role="status">
     "Tuned to the end of {@chosen.month.label}, the fit promised a gain of "
-    "{signed(@chosen.tuning, 1)}% on the plain average, and delivered {signed(@chosen.test, 1)}%."
+    "{percent_text(@chosen.tuning)} on the plain average, and delivered {percent_text(@chosen.test)}."
   </p>
   <div class="lesson">
     <div>
@@ -44,7 +44,7 @@ pub view Lesson() {
         "Each month has its own fit and its own test days. A late month leaves few days to test on."
       </p>
     </div>
-    <Figures gains={@gains}/>
+    <GainsTable gains={@gains}/>
   </div>
 }
 
@@ -80,7 +80,7 @@ view Series(frame: Frame, gains: [F64], ...div) {
   </div>
 }
 
-view Figures(gains: List<Gains>) {
+view GainsTable(gains: List<Gains>) {
   live columns = [
     data_table.column("month", "Tuned to", sortable: false),
     data_table.column("tuning", "Promised", sortable: false),
@@ -92,8 +92,8 @@ view Figures(gains: List<Gains>) {
     view cell(row, field) {
       match field {
         "month" => <span aria-current={row.month == fitting.month}>{row.month.label}</span>
-        "tuning" => "{signed(row.tuning, 1)}%"
-        else => "{signed(row.test, 1)}%"
+        "tuning" => "{percent_text(row.tuning)}"
+        else => "{percent_text(row.test)}"
       }
     }
   </data_table.Table>

@@ -7,8 +7,8 @@ import ../rules/contest { Score }
 import ../rules/fair_test { Outcome, fair_rivals, test_day_placings }
 import ../rules/lineup { Rival }
 import ../workbench
-import ./leaderboard { Name, id_of }
-import ./words { signed }
+import ./ranking_cells { Gain, RivalName, id_of }
+import ./words { fine_degrees_text }
 
 fn outcome_of(rival: Rival) -> Outcome { Outcome(dataset.contest, rival, fitting.cutoff) }
 
@@ -42,9 +42,9 @@ pub view FairRanking() {
   >
     view cell(row, field) {
       match field {
-        "name" => <Name rival={row.entry.rival} place={row.place}/>
-        "tuning" => <Figures score={row.entry.tuning} average={@average.tuning}/>
-        "test" => <Figures score={row.entry.test} average={@average.test} class="deciding"/>
+        "name" => <RivalName rival={row.entry.rival} place={row.place}/>
+        "tuning" => <ErrorAndGain score={row.entry.tuning} average={@average.tuning}/>
+        "test" => <ErrorAndGain score={row.entry.test} average={@average.test} class="deciding"/>
         else => <span class="won">"{row.entry.days_won}"</span>
       }
     }
@@ -57,11 +57,9 @@ pub view FairRanking() {
   </p>
 }
 
-view Figures(score: Score, average: Score, ...div) {
-  live gain = score.gain_over(average)
-
-  <div class="figures" ...>
-    <span class="error">"{score.error().to_fixed(3)}°"</span>
-    <span class="gain" class.success={@gain > 0.0}>"{signed(@gain, 1)}%"</span>
+view ErrorAndGain(score: Score, average: Score, ...div) {
+  <div class="error-and-gain" ...>
+    <span class="error">{fine_degrees_text(score.error())}</span>
+    <Gain percent={score.gain_over(average)}/>
   </div>
 }

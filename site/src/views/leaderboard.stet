@@ -13,8 +13,9 @@ import ../rules/models { Range }
 import ../rules/shelf { Saved }
 import ../workbench
 import ./parts { RangeFilter, Recipe }
+import ./ranking_cells { Gain, RivalName, id_of }
 import ./sharing
-import ./words { signed }
+import ./words { fine_degrees_text }
 
 var season: Season? = none
 var range: Range? = none
@@ -32,11 +33,6 @@ fn rows_in(scope: Scope) -> List<Row> {
     error: it.score.error(),
     gain: it.score.gain_over(average),
   })
-}
-
-// A saved blend may have been given a benchmark's name.
-pub fn id_of(rival: Rival) -> Text {
-  if rival is :saved(saved) { "saved {saved.name}" } else { rival.label() }
 }
 
 fn is_newcomer(rival: Rival) -> Bool { rival is :saved(saved) and saved.blend == focus.newcomer }
@@ -90,12 +86,16 @@ pub view Leaderboard() {
   <data_table.Table table={@table} label="Leaderboard" class="leaderboard">
     view cell(row, field) {
       match field {
-        "name" => <Name rival={row.rival} place={row.place}/>
+        "name" => <RivalName
+          rival={row.rival}
+          place={row.place}
+          id={if is_newcomer(row.rival) { "newcomer" } else { none }}
+        />
         "shares" => if row.rival.entrant() is :blend(blend) {
           <div class="shares"><Recipe blend={blend}/></div>
         }
-        "error" => <strong class="error">"{row.error.to_fixed(3)}°"</strong>
-        "gain" => <span class="gain" class.success={row.gain > 0.0}>"{signed(row.gain, 1)}%"</span>
+        "error" => <strong class="error">{fine_degrees_text(row.error)}</strong>
+        "gain" => <Gain percent={row.gain}/>
         else => if row.rival is :saved(saved) { <Actions saved={saved}/> }
       }
     }
@@ -110,33 +110,6 @@ pub view Leaderboard() {
     "reading to repeat. No blend can skip one. These scores are in hindsight, so a blend that's tuned "
     "to this year would probably do a little worse in the next."
   </p>
-}
-
-pub view Name(rival: Rival, place: Int) {
-  <div
-    id={if is_newcomer(rival) { "newcomer" } else { none }}
-    class="entrant"
-    class.current={is_on_sliders(rival)}
-  >
-    <span class="place" class.first={place == 1}>"{place}"</span>
-    <div>
-      <strong class="name">{rival.label()}</strong>
-      <small>{remark(rival)}</small>
-    </div>
-  </div>
-}
-
-fn is_on_sliders(rival: Rival) -> Bool {
-  rival is :draft(_) or (rival is :saved(saved) and saved.blend == workbench.blend)
-}
-
-fn remark(rival: Rival) -> Text {
-  match rival {
-    :draft(_) => "Not saved yet"
-    :saved(saved) => if saved.blend == workbench.blend { "On the sliders" } else { "" }
-    :fitted(_) => "Fitted on the tuning days"
-    :average | :persistence | :model(_) => "Benchmark"
-  }
 }
 
 view Actions(saved: Saved) {

@@ -7,7 +7,7 @@ import ../workbench
 import ./axis { Axis, Frame, Point }
 import ./parts { ModelName, RangeChoice }
 import ./plot { Pin, Plot, Stroke }
-import ./words { correlation_text }
+import ./words { correlation_text, degrees_text }
 
 data Pair { first: Model, second: Model }
 
@@ -62,12 +62,12 @@ pub view MistakesPanel() {
 
 fn verdict(pair: Pair, arrows: Arrows) -> Text {
   (first, second) = (pair.first.label, pair.second.label)
-  alone = "When both ran, {first}'s error was {arrows.first.to_fixed(2)}° and {second}'s was {arrows.second().to_fixed(2)}°."
+  alone = "When both ran, {first}'s error was {degrees_text(arrows.first)} and {second}'s was {degrees_text(arrows.second())}."
   share = (arrows.best_share() * 100.0).round().to_int_clamped()
   match share {
     0 => "{alone} No mix beats {first} alone, since {second} errs the same way, only more."
     100 => "{alone} No mix beats {second} alone, since {first} errs the same way, only more."
-    else => "{alone} Their best mix, {100 - share}% {first} and {share}% {second}, has {arrows.error(arrows.best_share()).to_fixed(2)}°."
+    else => "{alone} Their best mix, {100 - share}% {first} and {share}% {second}, has {degrees_text(arrows.error(arrows.best_share()))}."
   }
 }
 

@@ -2,7 +2,12 @@
 import ../rules/contest { Score }
 import ../rules/year { Tenths }
 
-pub fn error_text(score: Score) -> Text { "{score.error().to_fixed(2)}°" }
+pub fn error_text(score: Score) -> Text { degrees_text(score.error()) }
+
+pub fn degrees_text(error: F64) -> Text { "{error.to_fixed(2)}°" }
+
+// A ranking shows one more digit, since its errors can be very close.
+pub fn fine_degrees_text(error: F64) -> Text { "{error.to_fixed(3)}°" }
 
 pub fn temperature_text(given: Tenths?) -> Text {
   tenths = given else return "–"
@@ -20,10 +25,12 @@ pub fn gain_text(score: Score, average: Score) -> Text {
   "{score.gain_over(average).abs().to_fixed(1)}% {side} than the average"
 }
 
+pub fn percent_text(gain: F64) -> Text { "{signed(gain, 1)}%" }
+
 pub fn correlation_text(correlation: F64) -> Text { signed(correlation, 2) }
 
 // Writes a plus or a true minus, unless the number shows as zero.
-pub fn signed(number: F64, places: Int) -> Text {
+fn signed(number: F64, places: Int) -> Text {
   digits = number.abs().to_fixed(places)
   if digits == (0.0).to_fixed(places) {
     digits

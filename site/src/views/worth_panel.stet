@@ -12,7 +12,7 @@ import ../workbench
 import ./axis { Axis, Frame, Point, Tick, spread }
 import ./parts { ModelName, RangeChoice }
 import ./plot { Pin, Plot, Stroke }
-import ./words { correlation_text, error_text }
+import ./words { correlation_text, degrees_text, error_text }
 
 data Row { model: Model, alone: F64, likeness: F64, share: Int, error: F64 }
 Row is fields.Fields
@@ -157,10 +157,10 @@ view Advice(worths: [Worth]) {
     view cell(row, field) {
       match field {
         "model" => <ModelName model={row.model}/>
-        "alone" => "{row.alone.to_fixed(2)}°"
+        "alone" => "{degrees_text(row.alone)}"
         "likeness" => "{correlation_text(row.likeness)}"
         "share" => "{row.share}%"
-        "error" => "{row.error.to_fixed(2)}°"
+        "error" => "{degrees_text(row.error)}"
         else => <TryButton model={row.model} share={row.share}/>
       }
     }
