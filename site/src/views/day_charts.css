@@ -8,7 +8,6 @@
 .side.too-cold { bottom: 0.1rem }
 .faint { opacity: 0.6 }
 
-.band { position: absolute; inset-block: 0; min-width: 2px }
 .month { background: color-mix(in srgb, var(--blend) 8%, transparent) }
 .chosen { background: color-mix(in srgb, var(--blend) 16%, transparent) }
 .year .chosen { background: var(--blend); opacity: 0.5 }
@@ -18,14 +17,6 @@
 
 .picker { position: absolute; inset: 0; cursor: pointer; touch-action: pan-y }
 
-.legend {
-  display: flex;
-  flex-wrap: wrap;
-  justify-content: center;
-  gap: 0 0.9rem;
-  font-size: 0.75rem;
-}
-.key { display: inline-flex; align-items: center; gap: 0.4em; font-weight: 600 }
 .key::before { content: ""; width: 1rem; height: 0.8rem }
 .reading::before { width: 7px; height: 7px; border-radius: 50%; background: var(--foreground) }
 .blended::before { height: 3px; background: var(--blend) }

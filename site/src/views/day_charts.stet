@@ -6,7 +6,7 @@ import ../rules/year { Tenths }
 import ../workbench
 import ./axis { Axis, Frame, Point, Tick }
 import ./parts { ModelName }
-import ./plot { Plot, Stroke }
+import ./plot { Band, Legend, Plot, Stroke }
 
 fn point_of(entry: Entry, tenths: Tenths?) -> Point? {
   Point { x: F64(entry.day), y: F64(try tenths) / 10.0 }
@@ -80,19 +80,12 @@ pub view MonthChart(entries: [Entry], day: Size, on.pick: Int) {
     <Stroke path={@frame.dots(@highs)} width={7.0} class="tone-observed"/>
     <Picker entries={entries} on.pick={on.pick(value)}/>
   </Plot>
-  <p class="legend">
+  <Legend>
     <span class="key reading">"Observed"</span>
     <span class="key blended">"Your blend"</span>
     for model in Model.all { <ModelName model={model}/> }
     <span class="key left-out">"Not scored"</span>
-  </p>
-}
-
-pub view Band(frame: Frame, first: Int, length: Int, ...span) {
-  live left = frame.x.percent(F64(first) - 0.5)
-  live right = frame.x.percent(F64(first + length) - 0.5)
-
-  <span class="band" style.left="{@left}%" style.width="{@right - @left}%" ...></span>
+  </Legend>
 }
 
 view Picker(entries: [Entry], on.pick: Int) {

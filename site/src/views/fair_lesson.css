@@ -10,18 +10,9 @@
 .zero { position: absolute; inset-inline: 0; border-top: 1px solid }
 .zero > span { position: absolute; top: 0.2rem; right: 0 }
 
-.legend {
-  display: flex;
-  flex-wrap: wrap;
-  justify-content: center;
-  gap: 0 0.9rem;
-  margin-bottom: 0.4rem;
-  font-size: 0.75rem;
-  font-weight: 600;
-}
-.legend span { display: inline-flex; align-items: center; gap: 0.4em }
-.legend span::before { content: ""; width: 1rem; border-top: 2px solid var(--tone) }
-.legend .tone-tuning::before { border-top-style: dashed }
+.lines { margin-bottom: 0.4rem; font-weight: 600 }
+.lines span::before { content: ""; width: 1rem; border-top: 2px solid var(--tone) }
+.lines .tone-tuning::before { border-top-style: dashed }
 
 @media (width < 40rem) {
   .gains { font-size: 0.62rem }

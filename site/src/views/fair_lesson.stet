@@ -9,8 +9,7 @@ import ../rules/calendar { Month }
 import ../rules/contest { Period, Scope }
 import ../rules/fair_test { cutoff_after, tuning_months }
 import ./axis { Axis, Frame, Point, Tick }
-import ./day_charts { Band }
-import ./plot { Plot, Stroke }
+import ./plot { Band, Legend, Plot, Stroke }
 import ./words { percent_text }
 
 data Gains { month: Month, tuning: F64, test: F64 }
@@ -36,10 +35,10 @@ pub view Lesson() {
   <div class="lesson">
     <div>
       <Chart gains={@gains}/>
-      <p class="legend">
+      <Legend class="lines">
         <span class="tone-tuning">"Promised on tuning days"</span>
         <span class="tone-test">"Delivered on test days"</span>
-      </p>
+      </Legend>
       <p class="note">
         "Each month has its own fit and its own test days. A late month leaves few days to test on."
       </p>

@@ -28,3 +28,14 @@ path {
 }
 
 :where(.pin) { position: absolute; translate: -50% -50%; white-space: nowrap; pointer-events: none }
+
+.band { position: absolute; inset-block: 0; min-width: 2px }
+
+.legend {
+  display: flex;
+  flex-wrap: wrap;
+  justify-content: center;
+  gap: 0 0.9rem;
+  font-size: 0.75rem;
+}
+.legend > :global(span) { display: inline-flex; align-items: center; gap: 0.4em; font-weight: 600 }

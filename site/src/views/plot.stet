@@ -29,3 +29,14 @@ pub view Pin(frame: Frame, at: Point, children: view(), ...span) {
 
   <span class="pin" style.left="{@place.x}%" style.top="{@place.y}%" ...>children()</span>
 }
+
+// Shades `length` whole columns, where each column is centered on a whole number.
+pub view Band(frame: Frame, first: Int, length: Int, ...span) {
+  live left = frame.x.percent(F64(first) - 0.5)
+  live right = frame.x.percent(F64(first + length) - 0.5)
+
+  <span class="band" style.left="{@left}%" style.width="{@right - @left}%" ...></span>
+}
+
+// Says what a chart's marks stand for. Each child is a span, which draws its mark as a ::before.
+pub view Legend(children: view(), ...p) {<p class="legend" ...>children()</p>}
