@@ -1,7 +1,9 @@
 // Follows blends that have bias switches on, through every tab and every way that a blend travels.
-import json
 import test_tabs { BrowserTab, css, open_tab, role }
-import ./driving { on_the_sliders, rows_of, save_as, shown_error, standings, switched_on }
+import ./driving {
+  copied_link, link_to, link_with, on_the_sliders, path_of, rows_of, save_as, save_sent_blend,
+  shown_error, standings, strokes_in, switched_on,
+}
 import ./plain_page {
   advice, alone, blend_of, by_range, by_season, correlations, day_figures, degrees, error,
   leaderboard, mean, misses, real_rows, tuned, workings,
@@ -10,14 +12,12 @@ import ./rules/blend { Blend }
 import ./rules/calendar { Season }
 import ./rules/models { Model, Range }
 import ./rules/plain_model { days_in, row_for, within }
-import ./rules/shelf { Saved }
 import ./rules/weather { made_up_year }
 
 with test_tabs
 
 fn open_with(blend: Blend) -> BrowserTab {
-  address: Href = "/?blend={json.encode(Saved { name: "Sent", blend })}"
-  tab = open_tab("{address}")
+  tab = open_tab(link_to(blend))
   tab.click("Put it on the sliders")
   tab
 }
@@ -57,13 +57,11 @@ test "a copied link carries the saved blend's corrections, and not the sender's 
   save_as(sender, "Tuned")
   sender.click("Remove bias from Dynamo")
   sender.click("Remove bias from Boreal")
-  sender.click("Copy a link to Tuned")
-  link = sender.copied() else panic("nothing was copied")
 
-  classmate = open_tab("/?{link.cut('?').1 else ""}", browser: "classmate")
+  classmate = open_tab(copied_link(sender, "Tuned"), browser: "classmate")
   expect classmate.has_text(css("#offer"), "Its error is 1.28°. 13.0% better than the average")
   expect classmate.texts(css("dialog .recipe small")) == ["Bias removed: Dynamo"]
-  classmate.click(css("dialog button", text: "Save"))
+  save_sent_blend(classmate)
   expect standings(classmate)[0] == "1 Tuned 1.281° +13.0%"
 }
 
@@ -71,8 +69,7 @@ test "a copied link carries the saved blend's corrections, and not the sender's 
 test "a link that was sent from the first version of the page still opens" {
   text = `{"name":"Tuned","blend":{"near":{"percents":[20,0,42,28,10]},`
     + `"distant":{"percents":[40,0,3,37,20]},"removes_bias":[false,false,false,true,false]}}`
-  address: Href = "/?blend={text}"
-  tab = open_tab("{address}")
+  tab = open_tab(link_with(text))
   tab.click("Put it on the sliders")
   expect on_the_sliders(tab) == tuned
 }
@@ -114,13 +111,11 @@ test "the charts and the worst miss follow the corrections" {
   rows = real_rows().filter(row => row.lead == 5)
   tab = open_with(blend)
   tab.click("Day by day")
-  spikes = tab.attribute(css("svg.too-warm path"), "d") else ""
-  expect spikes.bytes.count(byte => byte == 'M')
-    == rows.count(row => row.miss(row.blended(blend)) > 0)
+  expect strokes_in(tab, "svg.too-warm") == rows.count(row => row.miss(row.blended(blend)) > 0)
 
   // Dynamo ran all through February, so its line is the blend's.
-  lines = ["tone-blend", "model-dynamo"].map(it => tab.attribute(css(".forecasts .{it} path"), "d"))
-  expect lines[0] is not none and lines[0] == lines[1]
+  lines = ["tone-blend", "model-dynamo"].map(it => path_of(tab, ".forecasts .{it}"))
+  expect lines[0] != "" and lines[0] == lines[1]
 
   tab.click("My worst miss")
   worst = rows.max_by(row => row.miss(row.blended(blend)).abs()) else panic("no day is scored")

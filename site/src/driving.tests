@@ -7,6 +7,7 @@ import test_tabs { BrowserTab, css }
 import ./plain_page { blend_of }
 import ./rules/blend { Blend }
 import ./rules/models { Model, Range }
+import ./rules/shelf { Saved, Shelf }
 
 pub fn near_shares(tab: BrowserTab) -> Text { tab.texts(css(".share-near")).join(" ") }
 
@@ -64,10 +65,48 @@ pub fn rows_of(tab: BrowserTab, table: Str) -> List<Text> {
   cells.chunks(width).map(row => row.join(" | "))
 }
 
+// The path that draws one of a chart's marks.
+pub fn path_of(tab: BrowserTab, mark: Str) -> Text {
+  tab.attribute(css("{mark} path"), "d") else ""
+}
+
+pub fn strokes_in(tab: BrowserTab, mark: Str) -> Int {
+  path_of(tab, mark).bytes.count(byte => byte == 'M')
+}
+
 pub fn save_as(tab: BrowserTab, name: Str) {
   tab.type("Name", name)
   tab.click("Save")
 }
+
+// Stores a blend for each student of a class, and returns them with their names.
+pub fn store_class(
+  tab: BrowserTab,
+  size: Size,
+  blend_for: fn(Int) -> Blend,
+) -> List<(Text, Blend)> {
+  var shelf = Shelf()
+  for student in 0..size { _ = shelf.add("Student {student}", blend_for(student)) }
+  tab.store(:local, "blends", json.encode(shelf))
+  shelf.blends.map(saved => (saved.name, saved.blend))
+}
+
+pub fn link_with(saved_json: Str) -> Text {
+  link: Href = "/?blend={saved_json}"
+  "{link}"
+}
+
+pub fn link_to(blend: Blend) -> Text { link_with(json.encode(Saved { name: "Sent", blend })) }
+
+// Each browser in a test sees the site at a host of its own, so this leaves the host out.
+pub fn copied_link(tab: BrowserTab, name: Str) -> Text {
+  tab.click("Copy a link to {name}")
+  link = tab.copied() else panic("nothing was copied")
+  expect link.starts_with("http")
+  "/?{link.cut('?').1 else panic("the link has no blend")}"
+}
+
+pub fn save_sent_blend(tab: BrowserTab) { tab.click(css("dialog button", text: "Save")) }
 
 // The leaderboard's rows, each as its place, name, error and gain.
 pub fn standings(tab: BrowserTab) -> List<Text> {

@@ -1,5 +1,5 @@
 import test_tabs { BrowserTab, css, open_tab }
-import ../driving { add_elder, rows_of }
+import ../driving { add_elder, path_of, rows_of, strokes_in }
 
 with test_tabs
 
@@ -11,10 +11,6 @@ fn open_days() -> BrowserTab {
 }
 
 fn shown_date(tab: BrowserTab) -> Text { tab.texts(css("#date")).join("") }
-
-fn path_of(tab: BrowserTab, mark: Str) -> Text { tab.attribute(css("{mark} path"), "d") else "" }
-
-fn strokes_in(path: Str) -> Int { path.bytes.count(byte => byte == 'M') }
 
 test "the days can be stepped through, as far as each end of the year" {
   tab = open_days()
@@ -44,16 +40,16 @@ test "dragging along the year picks a day, and hovering doesn't" {
 
 test "the charts are drawn from the blend, the readings and the models that ran" {
   tab = open_days()
-  expect strokes_in(path_of(tab, "svg.too-warm")) == 194
-  expect strokes_in(path_of(tab, "svg.too-cold")) == 143
+  expect strokes_in(tab, "svg.too-warm") == 194
+  expect strokes_in(tab, "svg.too-cold") == 143
 
   // February's axis runs from −5° to 20°. On the 1st the blend said 2.5°, and it was 5.9°.
   expect path_of(tab, ".forecasts .tone-blend").starts_with("M1.79 70.00")
   expect path_of(tab, ".forecasts .tone-observed").starts_with("M1.79 56.40")
 
   // Cirrus's line is in two pieces, since it was down for a week.
-  expect strokes_in(path_of(tab, ".forecasts .model-cirrus")) == 2
-  expect strokes_in(path_of(tab, ".forecasts .model-atlas")) == 1
+  expect strokes_in(tab, ".forecasts .model-cirrus") == 2
+  expect strokes_in(tab, ".forecasts .model-atlas") == 1
 }
 
 fn figures(tab: BrowserTab) -> Text { tab.texts(css(".sheet dd")).join(" ") }

@@ -1,11 +1,12 @@
 // The figures that are written out here are the owner's, from the ticket that asked for this tab.
-import json
 import test_tabs { BrowserTab, css, open_tab }
-import ../driving { change_draft_outside, on_the_sliders, rows_of, save_as, shown_error, standings }
+import ../driving {
+  change_draft_outside, on_the_sliders, path_of, rows_of, save_as, shown_error, standings,
+  store_class,
+}
 import ../plain_page { alone, blend_of, fair_ranking, real_rows, tuned }
 import ../rules/models { Model }
 import ../rules/plain_model { plain_fit, test_rows, tuning_rows }
-import ../rules/shelf { Shelf }
 import ../rules/weather { made_up_year }
 
 with test_tabs
@@ -158,7 +159,7 @@ test "the chart has every month's gains, whichever is picked, and marks that one
   // February is the second of eleven columns, and the axis runs down from 20% to −30%.
   expect tab.texts(css(".gains .y-tick")) == ["−30%", "−20%", "−10%", "0%", "10%", "20%"]
   for (side, gain) in [("tuning", 8.3), ("test", -25.1)] {
-    dot = tab.attribute(css(".gains .tone-{side} .now path"), "d") else ""
+    dot = path_of(tab, ".gains .tone-{side} .now")
     height = dot.strip_prefix("M13.64 ")?.strip_suffix("h0")?.to_float()
       else panic("{dot} isn't in February")
     expect (20.0 - height / 2.0).is_near(gain, 0.05)
@@ -167,17 +168,12 @@ test "the chart has every month's gains, whichever is picked, and marks that one
 
 test "a whole class is ranked as the plain version ranks it, across the table's pages" {
   set_time_limit(2m)
-  var shelf = Shelf()
-  for share in 0..30 {
-    percents: List<Int> = [60 - share, 0, share, 25, 15]
-    _ = shelf.add("Student {share}", blend_of(percents, percents, corrected: [
-      :dynamo,
-      Model.all[share % 5],
-    ]))
-  }
-
   tab = open_fair_test()
-  tab.store(:local, "blends", json.encode(shelf))
+  var entered = store_class(tab, 30, student => {
+    percents: List<Int> = [60 - student, 0, student, 25, 15]
+    blend_of(percents, percents, corrected: [:dynamo, Model.all[student % 5]])
+  })
+
   pick(tab, "January")
   tab.click("Remove bias from Boreal")
   tab.type("Boreal, distant", "35")
@@ -186,7 +182,6 @@ test "a whole class is ranked as the plain version ranks it, across the table's 
 
   rows = real_rows()
   tuning = tuning_rows(made_up_year(), rows, 30)
-  var entered = shelf.blends.map(saved => (saved.name, saved.blend))
   entered.push(("Fitted blend", plain_fit(tuning, [false, true, false, false, false])))
   entered.push(("Your blend", on_the_sliders(tab)))
   expected = fair_ranking(tuning, test_rows(rows, 30), entered)

@@ -1,8 +1,9 @@
-import json
 import test_tabs { BrowserTab, css, open_tab, role, wait }
-import ../driving { add_elder, near_shares, save_as, shown_error, standings }
+import ../driving {
+  add_elder, link_to, near_shares, save_as, save_sent_blend, shown_error, standings, store_class,
+}
 import ../plain_page { alone, blend_of, leaderboard, real_rows }
-import ../rules/shelf { Saved, Shelf }
+import ../rules/blend { Blend }
 
 with test_tabs
 
@@ -256,13 +257,15 @@ test "a save keeps a blend that its tab hadn't heard of" {
   expect second.texts(css(".name")) == ["Odd couple", "Plain average", "Mine", "Tomorrow = today"]
 }
 
+fn bars_in(tab: BrowserTab, row: Str) -> List<Text> {
+  [1, 2].map(n => tab.attribute(css("{row} .share-bar:nth-child({n})"), "aria-label") else "")
+}
+
 test "a row shows its blend's shares and corrections" {
   tab = open_with_one_saved()
   tab.click("Remove bias from Boreal")
-  row = ".leaderboard tr:has(.current)"
-  bars =
-    [1, 2].map(n => tab.attribute(css("{row} .share-bar:nth-child({n})"), "aria-label") else "")
-  expect bars == ["Atlas 80%, Elder 20%", "Atlas 75%, Elder 25%"]
+  expect bars_in(tab, ".leaderboard tr:has(.current)")
+    == ["Atlas 80%, Elder 20%", "Atlas 75%, Elder 25%"]
   expect tab.texts(css(".recipe small")) == ["Bias removed: Boreal"]
 }
 
@@ -270,38 +273,28 @@ test "a saved blend's row keeps its own shares when the sliders move" {
   tab = open_with_one_saved()
   tab.type("Cirrus, near", "100")
   tab.type("Cirrus, distant", "100")
-  row = ".leaderboard tbody tr:first-child"
-  bars =
-    [1, 2].map(n => tab.attribute(css("{row} .share-bar:nth-child({n})"), "aria-label") else "")
-  expect bars == ["Atlas 80%, Elder 20%", "Atlas 75%, Elder 25%"]
+  expect bars_in(tab, ".leaderboard tbody tr:first-child")
+    == ["Atlas 80%, Elder 20%", "Atlas 75%, Elder 25%"]
+}
+
+fn atlas_with_elder(share: Int) -> Blend {
+  percents: List<Int> = [100 - share, 0, 0, 0, share]
+  blend_of(percents, percents)
 }
 
 test "a whole class's blends are ranked together, across the table's pages" {
-  var shelf = Shelf()
-  for share in 0..40 {
-    percents: List<Int> = [100 - share, 0, 0, 0, share]
-    _ = shelf.add("Student {share}", blend_of(percents, percents))
-  }
-
   tab = open_tab("/")
-  tab.store(:local, "blends", json.encode(shelf))
+  entered = store_class(tab, 40, atlas_with_elder)
   tab.click("Leaderboard")
   first_page = standings(tab)
   tab.click("Next page")
-  expect first_page + standings(tab)
-    == leaderboard(real_rows(), shelf.blends.map(saved => (saved.name, saved.blend)))
+  expect first_page + standings(tab) == leaderboard(real_rows(), entered)
 }
 
 // Each of the thirty beats Atlas alone.
 fn open_with_thirty_saved() -> BrowserTab {
-  var shelf = Shelf()
-  for share in 1..=30 {
-    percents: List<Int> = [100 - share, 0, 0, 0, share]
-    _ = shelf.add("Student {share}", blend_of(percents, percents))
-  }
-
   tab = open_tab("/")
-  tab.store(:local, "blends", json.encode(shelf))
+  _ = store_class(tab, 30, student => atlas_with_elder(student + 1))
   tab
 }
 
@@ -321,9 +314,8 @@ test "saving turns the leaderboard to the new row, and then lets its pages be tu
 
 test "a blend that's saved from a link is shown too" {
   tab = open_with_thirty_saved()
-  link: Href = "/?blend={json.encode(Saved { name: "Sent", blend: alone(:cirrus) })}"
-  tab.visit(link)
-  tab.click(css("dialog button", text: "Save"))
+  tab.visit(link_to(alone(:cirrus)))
+  save_sent_blend(tab)
   expect standings(tab).has("33 Sent 2.172° −47.5%")
 }
 

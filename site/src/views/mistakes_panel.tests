@@ -1,4 +1,5 @@
 import test_tabs { BrowserTab, css, open_tab }
+import ../driving { path_of, strokes_in }
 
 with test_tabs
 
@@ -27,8 +28,7 @@ test "a pair that differs has a mix that beats both" {
   expect tab.count(css(".triangle .tone-blend")) == 1
 
   // In the first trial Atlas missed by +0.7° and Elder by −2.9°, and the axes reach to 15°.
-  dots = tab.attribute(css(".cloud path"), "d") else ""
-  expect dots.starts_with("M52.33 59.67h0") and dots.bytes.count(byte => byte == 'M') == 1032
+  expect path_of(tab, ".cloud").starts_with("M52.33 59.67h0") and strokes_in(tab, ".cloud") == 1032
 }
 
 test "a pair that's alike has none" {
@@ -46,7 +46,6 @@ test "the arrows start at one point, and the best mix's ends between the others'
   for (tone, tip) in [
     ("model-atlas", "76.40 90.32"), ("model-elder", "23.60 9.68"), ("tone-blend", "62.86 69.64"),
   ] {
-    path = tab.attribute(css(".triangle svg.{tone} path"), "d") else ""
-    expect path.starts_with("M31.28 90.32h0L{tip}M")
+    expect path_of(tab, ".triangle svg.{tone}").starts_with("M31.28 90.32h0L{tip}M")
   }
 }

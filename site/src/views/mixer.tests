@@ -1,7 +1,7 @@
 // The locks. The first eight tests are the owner's cases.
 import test_tabs { BrowserTab, css, open_blank_tab, open_tab, role }
 import ../driving {
-  change_draft_outside, distant_shares, drag_through, lock_label, locked, near_shares,
+  change_draft_outside, copied_link, distant_shares, drag_through, lock_label, locked, near_shares,
   point_at_share, save_as, shown_error, standings, toggle_lock,
 }
 import ../plain_page { blend_of }
@@ -16,12 +16,6 @@ fn open_with_atlas_locked_at_20() -> BrowserTab {
 }
 
 fn near_error(tab: BrowserTab) -> Text { tab.texts(css(".headline dd"))[0] }
-
-// Each browser in a test sees the site at a host of its own, so this leaves the host out.
-fn sent_in_link(tab: BrowserTab) -> Text {
-  link = tab.copied() else panic("nothing was copied")
-  link.cut('?').1 else panic("the link has no blend")
-}
 
 test "a blend from a handout can be entered by locking each share once it's set" {
   tab = open_tab("/")
@@ -117,13 +111,9 @@ test "a lock isn't saved or sent, and a reload releases it" {
   tab.type("Elder, near", "50")
   other = open_tab("/", browser: "classmate")
   change_draft_outside(other, blend_of([20, 10, 10, 10, 50], [20; 5]))
-  for student in [tab, other] {
-    save_as(student, "Held")
-    student.click("Copy a link to Held")
-  }
-
+  for student in [tab, other] { save_as(student, "Held") }
   expect standings(tab)[1].starts_with("2 Held 1.643° ")
-  expect sent_in_link(tab) == sent_in_link(other)
+  expect copied_link(tab, "Held") == copied_link(other, "Held")
   expect tab.stored(:local, "blends") is not none
   expect tab.stored(:local, "blends") == other.stored(:local, "blends")
   expect locked(tab) == ["Atlas near"]

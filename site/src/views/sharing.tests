@@ -1,26 +1,22 @@
-import test_tabs { BrowserTab, css, open_tab }
-import ../driving { add_elder, near_shares, save_as, shown_error, standings }
+import test_tabs { css, open_tab }
+import ../driving {
+  add_elder, copied_link, link_to, near_shares, save_as, save_sent_blend, shown_error, standings,
+}
 import ../plain_page { alone }
 
 with test_tabs
 
-// The part of a copied link that follows the site's own address.
 fn link_to_odd_couple() -> Text {
   tab = open_tab("/", browser: "sender")
   add_elder(tab)
   save_as(tab, "Tom & Zoë's #1")
-  tab.click("Copy a link to Tom & Zoë's #1")
-  link = tab.copied() else panic("nothing was copied")
-  expect link.starts_with("http")
-  "/?{link.cut('?').1 else ""}"
+  copied_link(tab, "Tom & Zoë's #1")
 }
-
-fn save_offer(tab: BrowserTab) { tab.click(css("dialog button", text: "Save")) }
 
 test "a classmate's link adds the blend to the leaderboard, and leaves the sliders alone" {
   tab = open_tab(link_to_odd_couple())
   expect tab.has_text(css("#offer"), "Its error is 1.45°. 1.4% better than the average")
-  save_offer(tab)
+  save_sent_blend(tab)
   expect standings(tab)[0] == "1 Tom & Zoë's #1 1.451° +1.4%" and shown_error(tab) == "1.71°"
   tab.reload()
   expect tab.count(css("dialog[open]")) == 0
@@ -29,9 +25,9 @@ test "a classmate's link adds the blend to the leaderboard, and leaves the slide
 test "a link that's opened twice doesn't save the blend twice" {
   link = link_to_odd_couple()
   tab = open_tab(link)
-  save_offer(tab)
+  save_sent_blend(tab)
   tab.visit(link)
-  save_offer(tab)
+  save_sent_blend(tab)
   expect tab.has_text(css("dialog"), "already saved")
 }
 
@@ -42,8 +38,7 @@ test "a shared blend can be tried without saving it" {
 }
 
 test "a shared blend that's turned down leaves no trace" {
-  link: Href = "/?blend={json.encode(Saved { name: "Sent", blend: alone(:cirrus) })}"
-  tab = open_tab("{link}")
+  tab = open_tab(link_to(alone(:cirrus)))
   tab.click("Not now")
   expect near_shares(tab) == "100% 0% 0% 0% 0%"
   tab.reload()

@@ -1,6 +1,7 @@
 import test_tabs { BrowserTab, css, open_tab }
 import ../driving {
-  change_draft_outside, distant_shares, locked, near_shares, on_the_sliders, rows_of, toggle_lock,
+  change_draft_outside, distant_shares, locked, near_shares, on_the_sliders, path_of, rows_of,
+  toggle_lock,
 }
 import ../plain_page { advice, blend_of, likeness, real_rows, tuned }
 import ../rules/fixtures { locks_on }
@@ -25,9 +26,9 @@ test "a curve runs from the error without its model to the error of that model a
   tab.type("Elder, distant", "25")
 
   // The axis runs from 1.6° at the bottom to 1.9°. The errors are 2.0316°, 1.7015° and 3.6431°.
-  curve = tab.attribute(css(".curve.model-elder svg:not(.now) path"), "d") else ""
+  curve = path_of(tab, ".curve.model-elder svg:not(.now)")
   expect curve.starts_with("M0.00 -43.88") and curve.contains("L100.00 -581.02")
-  expect tab.attribute(css(".model-elder .now path"), "d") == "M25.00 66.16h0"
+  expect path_of(tab, ".model-elder .now") == "M25.00 66.16h0"
 }
 
 test "taking the advice gives the error that it promised, in that range alone" {
@@ -104,9 +105,7 @@ test "a curve ends at what the locks leave, and a locked share is only a dot" {
   tab = open_tab("/")
   tab.type("Elder, distant", "22")
   toggle_lock(tab, :elder, :distant)
-  curves = ["atlas", "elder"].map(
-    name => tab.attribute(css(".curve.model-{name} .trace path"), "d") else ""
-  )
+  curves = ["atlas", "elder"].map(name => path_of(tab, ".curve.model-{name} .trace"))
   expect (curves[0].cut_last('L').1 else "").starts_with("78.00 ")
   expect curves[1].starts_with("M22.00 ") and not curves[1].contains("L")
   expect tab.has_text(css("#moral"), "with an error of 3.64°. The locks hold its share at 22%.")
