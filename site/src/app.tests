@@ -1,4 +1,5 @@
 import test_tabs { css, open_tab, role }
+import ./answers
 import ./driving {
   add_elder, change_draft_outside, distant_shares, near_shares, save_as, shown_error,
 }
@@ -10,10 +11,11 @@ with test_tabs
 test "the page opens with the best model alone, beside its rivals" {
   tab = open_tab("/")
   expect near_shares(tab) == "100% 0% 0% 0% 0%"
-  expect tab.texts(css(".alone"))
-    == ["1.71°", "2.23°", "2.17°", "2.52°", "3.27°"].map(it => "{it} alone")
-  expect tab.texts(css(".rivals strong")) == ["1.71°", "1.47°", "1.71°", "3.93°"]
-  expect tab.is_visible("Best model, Atlas") and tab.has_text(css(".scoreboard"), "same 347 days")
+  expect tab.texts(css(".alone")) == answers.model_errors.map(it => "{it} alone")
+  expect tab.texts(css(".rivals strong"))
+    == [answers.atlas, answers.average, answers.atlas, answers.persistence].map(it => it.error)
+  expect tab.is_visible("Best model, Atlas")
+    and tab.has_text(css(".scoreboard"), "same {answers.scored_days} days")
 }
 
 test "the sliders say what stands in for a model that's alone and missing" {
@@ -27,25 +29,26 @@ test "giving the worst model a share lowers the error" {
   expect near_shares(tab) == "80% 0% 0% 0% 20%" and distant_shares(tab) == "75% 0% 0% 0% 25%"
   expect tab.attribute(css(".ranges > :last-child .share-bar"), "aria-label")
     == "Atlas 75%, Elder 25%"
-  expect shown_error(tab) == "1.45°"
-  expect tab.texts(css(".headline dd")) == ["1.15°", "1.70°"]
+  expect shown_error(tab) == answers.odd_couple.error
+  expect tab.texts(css(".headline dd")) == [answers.odd_couple_near, answers.odd_couple_distant]
 }
 
 test "removing a drifting model's bias helps it" {
   tab = open_tab("/")
   tab.type("Dynamo, near", "100")
   tab.type("Dynamo, distant", "100")
-  expect shown_error(tab) == "2.52°"
+  expect shown_error(tab) == answers.dynamo_error
   tab.click("Remove bias from Dynamo")
-  expect shown_error(tab) == "1.70°" and tab.is_visible("2.52° → 1.70° alone")
+  expect shown_error(tab) == answers.corrected_dynamo_error
+  expect tab.is_visible("{answers.dynamo_error} → {answers.corrected_dynamo_error} alone")
   tab.click("Remove bias from Dynamo")
-  expect shown_error(tab) == "2.52°"
+  expect shown_error(tab) == answers.dynamo_error
 }
 
 test "equal shares score as the plain average does" {
   tab = open_tab("/")
   tab.click("Equal shares")
-  expect distant_shares(tab) == "20% 20% 20% 20% 20%" and shown_error(tab) == "1.47°"
+  expect distant_shares(tab) == "20% 20% 20% 20% 20%" and shown_error(tab) == answers.average.error
 }
 
 test "sliding to 100 and back loses nothing" {
@@ -71,7 +74,8 @@ test "the sliders outlast a reload, and another tab has its own" {
   tab = open_tab("/")
   add_elder(tab)
   tab.reload()
-  expect shown_error(tab) == "1.45°" and shown_error(open_tab("/")) == "1.71°"
+  expect shown_error(tab) == answers.odd_couple.error
+    and shown_error(open_tab("/")) == answers.atlas.error
 }
 
 test "the year can be downloaded" {
@@ -97,7 +101,7 @@ test "the sliders work when the storage is full" {
   tab = open_tab("/")
   tab.set_storage_full(true)
   add_elder(tab)
-  expect shown_error(tab) == "1.45°"
+  expect shown_error(tab) == answers.odd_couple.error
 }
 
 test "random use never breaks the page, and the shares always add up" {

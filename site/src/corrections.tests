@@ -1,5 +1,6 @@
 // Follows blends that have bias switches on, through every tab and every way that a blend travels.
 import test_tabs { BrowserTab, css, open_tab, role }
+import ./answers
 import ./driving {
   copied_link, link_to, link_with, on_the_sliders, path_of, rows_of, save_as, save_sent_blend,
   shown_error, standings, strokes_in, switched_on,
@@ -28,7 +29,8 @@ test "a saved blend is ranked with its own corrections, whatever the switches sa
   tab.click("Remove bias from Dynamo")
   tab.reload()
   tab.click("Leaderboard")
-  expect standings(tab)[..2] == ["1 Tuned 1.281° +13.0%", "2 Your blend 1.430° +2.9%"]
+  expect standings(tab)[..2]
+    == [answers.tuned.row(1, "Tuned"), answers.uncorrected.row(2, "Your blend")]
   expect tab.texts(css(".recipe small")) == ["Bias removed: Dynamo"]
 }
 
@@ -38,7 +40,7 @@ test "Load brings back a blend's switches, and Undo those from before" {
   tab.click("Remove bias from Dynamo")
   tab.click("Remove bias from Elder")
   tab.click("Load Tuned")
-  expect on_the_sliders(tab) == tuned and shown_error(tab) == "1.28°"
+  expect on_the_sliders(tab) == tuned and shown_error(tab) == answers.tuned.error
   tab.click("Undo")
   expect switched_on(tab) == [:elder]
 }
@@ -49,7 +51,7 @@ test "a deleted blend is restored with its corrections" {
   tab.click("Remove bias from Dynamo")
   tab.click("Delete Tuned")
   tab.click("Restore")
-  expect standings(tab)[0] == "1 Tuned 1.281° +13.0%"
+  expect standings(tab)[0] == answers.tuned.row(1, "Tuned")
 }
 
 test "a copied link carries the saved blend's corrections, and not the sender's switches" {
@@ -59,10 +61,13 @@ test "a copied link carries the saved blend's corrections, and not the sender's 
   sender.click("Remove bias from Boreal")
 
   classmate = open_tab(copied_link(sender, "Tuned"), browser: "classmate")
-  expect classmate.has_text(css("#offer"), "Its error is 1.28°. 13.0% better than the average")
+  expect classmate.has_text(
+    css("#offer"),
+    "Its error is {answers.tuned.error}. {answers.in_words(answers.tuned.gain)}",
+  )
   expect classmate.texts(css("dialog .recipe small")) == ["Bias removed: Dynamo"]
   save_sent_blend(classmate)
-  expect standings(classmate)[0] == "1 Tuned 1.281° +13.0%"
+  expect standings(classmate)[0] == answers.tuned.row(1, "Tuned")
 }
 
 // This is written out, since a renamed field would change both ends of a round trip alike.

@@ -1,7 +1,4 @@
 // Steps that the page tests share.
-//
-// The figures that those tests expect weren't copied from the page. figures.tests works them out
-// from the year's raw numbers.
 import json
 import test_tabs { BrowserTab, css }
 import ./plain_page { blend_of }

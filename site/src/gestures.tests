@@ -1,5 +1,6 @@
 // What a real finger, mouse and keyboard do to the sliders and to Undo. These run in Chromium.
 import test_tabs { BrowserTab, css, open_blank_tab, open_tab, wait }
+import ./answers
 import ./driving { drag_through, locked, near_shares, point_at_share, shown_error, toggle_lock }
 
 with test_tabs
@@ -35,7 +36,9 @@ fn swipe(tab: BrowserTab, slider: Str, right: F64, down: F64) -> Bool {
 test "a scroll that starts on a slider changes neither the blend nor Undo" {
   tab = open_phone_with_equal_shares()
   expect swipe(tab, cirrus, 0.0, -150.0)
-  expect near_shares(tab) == equal and tab.value(cirrus) == "20" and shown_error(tab) == "1.47°"
+  expect near_shares(tab) == equal
+    and tab.value(cirrus) == "20"
+    and shown_error(tab) == answers.average.error
   tab.click("Undo")
   expect near_shares(tab) == atlas_alone and tab.is_disabled("Undo")
 }

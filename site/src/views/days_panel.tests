@@ -1,4 +1,5 @@
 import test_tabs { BrowserTab, css, open_tab }
+import ../answers
 import ../driving { add_elder, path_of, rows_of, strokes_in }
 
 with test_tabs
@@ -40,12 +41,12 @@ test "dragging along the year picks a day, and hovering doesn't" {
 
 test "the charts are drawn from the blend, the readings and the models that ran" {
   tab = open_days()
-  expect strokes_in(tab, "svg.too-warm") == 194
-  expect strokes_in(tab, "svg.too-cold") == 143
+  expect strokes_in(tab, "svg.too-warm") == answers.days_too_warm
+  expect strokes_in(tab, "svg.too-cold") == answers.days_too_cold
 
-  // February's axis runs from −5° to 20°. On the 1st the blend said 2.5°, and it was 5.9°.
-  expect path_of(tab, ".forecasts .tone-blend").starts_with("M1.79 70.00")
-  expect path_of(tab, ".forecasts .tone-observed").starts_with("M1.79 56.40")
+  // The 1st is in the middle of the first of 28 columns.
+  expect path_of(tab, ".forecasts .tone-blend").starts_with("M1.79 {answers.first_heights[1]}")
+  expect path_of(tab, ".forecasts .tone-observed").starts_with("M1.79 {answers.first_heights[0]}")
 
   // Cirrus's line is in two pieces, since it was down for a week.
   expect strokes_in(tab, ".forecasts .model-cirrus") == 2
@@ -60,14 +61,8 @@ test "a day's workings show a missing model's share passing to the others" {
   tab.type("Elder, distant", "40")
   tab.click("Remove bias from Dynamo")
   expect tab.is_visible("Issued on the evening of 10 February")
-  expect rows_of(tab, ".workings") == [
-    "Atlas | 6.2° | −0.6° | 6.2° | 15% | 17.6%",
-    "Boreal | 6.0° | +0.4° | 6.0° | 15% | 17.6%",
-    "Cirrus | Missing | – | – | 15% | 0.0%",
-    "Dynamo | 3.5° | −1.1° | 4.6° | 15% | 17.6%",
-    "Elder | 2.1° | +1.7° | 2.1° | 40% | 47.1%",
-  ]
-  expect figures(tab) == "1.7° 4.0° +2.3° 2.5°"
+  expect rows_of(tab, ".workings") == answers.workings
+  expect figures(tab) == answers.day_figures
   expect tab.has_text(css("#handover"), "Cirrus didn't run, so 15% passes to the others")
 }
 
@@ -77,21 +72,23 @@ test "a blend of only a missing model still makes a forecast" {
   expect tab.has_text(css("#handover"), "had no share to pass on")
   tab.type("Cirrus, near", "100")
   expect tab.has_text(css("#handover"), "the others count equally")
-  expect figures(tab) == "1.7° 1.3° −0.4° 0.7°"
+  expect figures(tab) == answers.lone_cirrus_day_figures
 }
 
 test "a reading that was late isn't among those that a correction could know" {
   tab = open_days()
-  expect tab.texts(css(".tally li")) == ["28 had arrived", "5 yet to happen"]
+  expect tab.texts(css(".tally li"))
+    == ["{answers.readings_arrived[0]} had arrived", "5 yet to happen"]
   tab.click("A late reading")
   expect shown_date(tab) == "26 February"
-  expect tab.texts(css(".tally li")) == ["27 had arrived", "1 still on the way", "5 yet to happen"]
+  expect tab.texts(css(".tally li"))
+    == ["{answers.readings_arrived[1]} had arrived", "1 still on the way", "5 yet to happen"]
 }
 
 test "the worst miss and the next missing model can be found" {
   tab = open_days()
   tab.click("My worst miss")
-  expect shown_date(tab) == "21 January" and figures(tab).contains("−6.2°")
+  expect shown_date(tab) == answers.worst_date and figures(tab).contains(answers.worst_miss)
   tab.click("A missing model")
   expect shown_date(tab) == "15 February"
 }

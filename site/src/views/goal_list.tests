@@ -1,4 +1,5 @@
 import test_tabs { css, open_tab }
+import ../answers
 import ../driving { add_elder }
 
 with test_tabs
@@ -24,5 +25,5 @@ test "the last goal can be met" {
   }
 
   expect tab.count(css(".met")) == 3
-  expect tab.has_text(css("#hint"), "That's 12.8% better than the average")
+  expect tab.has_text(css("#hint"), "That's {answers.in_words(answers.last_goal_gain)}")
 }

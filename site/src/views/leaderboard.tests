@@ -1,4 +1,5 @@
 import test_tabs { BrowserTab, css, open_tab, role, wait }
+import ../answers
 import ../driving {
   add_elder, link_to, near_shares, save_as, save_sent_blend, shown_error, standings, store_class,
 }
@@ -14,33 +15,28 @@ fn open_with_one_saved() -> BrowserTab {
   tab
 }
 
-const with_one_saved: List<Text> = [
-  "1 Odd couple 1.451° +1.4%",
-  "2 Plain average 1.472° 0.0%",
-  "3 Tomorrow = today 3.932° −167.1%",
-]
-
 test "before anything is saved, the draft stands between the benchmarks" {
   tab = open_tab("/")
   tab.click("Leaderboard")
   expect standings(tab) == [
-    "1 Plain average 1.472° 0.0%",
-    "2 Your blend 1.705° −15.8%",
-    "3 Tomorrow = today 3.932° −167.1%",
+    answers.average.row(1, "Plain average"),
+    answers.atlas.row(2, "Your blend"),
+    answers.persistence.row(3, "Tomorrow = today"),
   ]
   expect tab.count(css(".empty")) == 1
 }
 
 test "a saved blend is ranked, outlasts a reload, and can be loaded" {
   tab = open_with_one_saved()
-  expect standings(tab) == with_one_saved and tab.value("Name") == ""
+  expect standings(tab) == answers.with_one_saved and tab.value("Name") == ""
   tab.click("Equal shares")
   tab.reload()
   tab.click("Leaderboard")
-  expect standings(tab)[1..3] == ["2 Plain average 1.472° 0.0%", "2 Your blend 1.472° 0.0%"]
+  expect standings(tab)[1..3]
+    == [answers.average.row(2, "Plain average"), answers.average.row(2, "Your blend")]
   tab.click("Load Odd couple")
-  expect near_shares(tab) == "80% 0% 0% 0% 20%" and shown_error(tab) == "1.45°"
-  expect standings(tab) == with_one_saved
+  expect near_shares(tab) == "80% 0% 0% 0% 20%" and shown_error(tab) == answers.odd_couple.error
+  expect standings(tab) == answers.with_one_saved
 }
 
 test "a blend of a model that's often missing changes neither the days nor the others' scores" {
@@ -48,20 +44,16 @@ test "a blend of a model that's often missing changes neither the days nor the o
   tab.type("Cirrus, near", "100")
   tab.type("Cirrus, distant", "100")
   save_as(tab, "All Cirrus")
-  expect standings(tab)[..3] == with_one_saved[..2] + ["3 All Cirrus 2.172° −47.5%"]
-  expect tab.is_visible("Everyone is ranked on the same 347 days.")
+  expect standings(tab)[..3] == answers.with_one_saved[..2] + [answers.cirrus.row(3, "All Cirrus")]
+  expect tab.is_visible("Everyone is ranked on the same {answers.scored_days} days.")
 }
 
 test "a season and a range apply to everyone" {
   tab = open_with_one_saved()
   tab.type("Season", "Winter")
   tab.click("Near")
-  expect tab.is_visible("Everyone is ranked on the same 84 days.")
-  expect standings(tab) == [
-    "1 Plain average 1.242° 0.0%",
-    "2 Odd couple 1.416° −14.0%",
-    "3 Tomorrow = today 3.877° −212.2%",
-  ]
+  expect tab.is_visible("Everyone is ranked on the same {answers.season_days[0]} days.")
+  expect standings(tab) == answers.near_winter_standings
 }
 
 test "a save that's refused says why, until the name or the blend changes" {
@@ -82,7 +74,7 @@ test "a name can have 40 characters, not counting the spaces around it" {
   expect tab.texts(css("form p")) == ["Keep the name to 40 characters."]
   expect tab.stored(:local, "blends") is none
   save_as(tab, "  {"W".repeat(40)}  ")
-  expect standings(tab)[1] == "2 {"W".repeat(40)} 1.705° −15.8%"
+  expect standings(tab)[1] == answers.atlas.row(2, "W".repeat(40))
 }
 
 test "a blend isn't said to be saved once it's been deleted" {
@@ -96,15 +88,16 @@ test "a blend isn't said to be saved once it's been deleted" {
 test "a blend may have a benchmark's name" {
   tab = open_tab("/")
   save_as(tab, "Plain average")
-  expect standings(tab)[..2] == ["1 Plain average 1.472° 0.0%", "2 Plain average 1.705° −15.8%"]
+  expect standings(tab)[..2]
+    == [answers.average.row(1, "Plain average"), answers.atlas.row(2, "Plain average")]
 }
 
 test "a deleted blend can be restored" {
   tab = open_with_one_saved()
   tab.click("Delete Odd couple")
-  expect standings(tab)[0] == "1 Your blend 1.451° +1.4%"
+  expect standings(tab)[0] == answers.odd_couple.row(1, "Your blend")
   tab.click("Restore")
-  expect standings(tab) == with_one_saved
+  expect standings(tab) == answers.with_one_saved
 }
 
 test "Restore is on offer for ten seconds" {
@@ -126,7 +119,7 @@ test "a blend that's been saved again isn't restored" {
   tab.click("Restore")
   expect tab.is_visible("This blend is already saved, as “Again”.")
   expect not tab.is_visible("Restore")
-  expect standings(tab)[1] == "2 Again 1.705° −15.8%"
+  expect standings(tab)[1] == answers.atlas.row(2, "Again")
   expect tab.texts(css(".name")) == ["Plain average", "Again", "Tomorrow = today"]
 }
 
@@ -136,7 +129,7 @@ test "a delete that the storage refuses says so, and keeps the blend" {
   tab.set_storage_full(true)
   tab.click("Delete Mine")
   expect tab.is_visible("This browser wouldn't delete “Mine”.") and not tab.is_visible("Restore")
-  expect standings(tab)[1] == "2 Mine 1.705° −15.8%"
+  expect standings(tab)[1] == answers.atlas.row(2, "Mine")
 }
 
 test "restoring keeps both blends when another has taken the name since" {
@@ -145,8 +138,8 @@ test "restoring keeps both blends when another has taken the name since" {
   tab.click("Equal shares")
   save_as(tab, "Odd couple")
   tab.click("Restore")
-  expect standings(tab)[0] == "1 Odd couple (2) 1.451° +1.4%"
-  expect standings(tab)[2] == "2 Odd couple 1.472° 0.0%"
+  expect standings(tab)[0] == answers.odd_couple.row(1, "Odd couple (2)")
+  expect standings(tab)[2] == answers.average.row(2, "Odd couple")
   expect tab.is_visible("Another blend has that name, so it's back as “Odd couple (2)”.")
 }
 
@@ -155,13 +148,13 @@ test "a blend that there's no room to restore stays on offer" {
   tab.click("Delete Odd couple")
   tab.set_storage_full(true)
   tab.click("Restore")
-  expect standings(tab)[0] == "1 Your blend 1.451° +1.4%"
+  expect standings(tab)[0] == answers.odd_couple.row(1, "Your blend")
   wait(1h)
   tab.set_storage_full(false)
   tab.click("Restore")
   tab.reload()
   tab.click("Leaderboard")
-  expect standings(tab) == with_one_saved
+  expect standings(tab) == answers.with_one_saved
 }
 
 test "two tabs save to one leaderboard" {
@@ -186,7 +179,7 @@ test "the page doesn't say that a blend was saved when the storage is full" {
   tab.click("Save")
   tab.reload()
   tab.click("Leaderboard")
-  expect standings(tab)[1] == "2 No room 1.705° −15.8%"
+  expect standings(tab)[1] == answers.atlas.row(2, "No room")
 }
 
 test "a tab whose first save found no room lists another tab's blend, and can save again" {
@@ -199,9 +192,9 @@ test "a tab whose first save found no room lists another tab's blend, and can sa
   second = open_tab("/")
   second.click("Equal shares")
   save_as(second, "Three")
-  expect standings(first).has("1 Three 1.472° 0.0%")
+  expect standings(first).has(answers.average.row(1, "Three"))
   save_as(first, "One")
-  both: List<Text> = ["1 Three 1.472° 0.0%", "3 One 1.705° −15.8%"]
+  both: List<Text> = [answers.average.row(1, "Three"), answers.atlas.row(3, "One")]
   for tab in [first, second] {
     expect standings(tab)[1..3] == both and tab.count(role(:alert)) == 0
     tab.reload()
@@ -246,7 +239,7 @@ test "a damaged list is set aside by the first save that finds room" {
   expect tab.stored(:local, "blends") == "not a list"
   tab.set_storage_full(false)
   tab.click("Save")
-  expect standings(tab)[1] == "2 One 1.705° −15.8%"
+  expect standings(tab)[1] == answers.atlas.row(2, "One")
   expect tab.stored(:local, "blends.unread") == "not a list"
 }
 
@@ -301,7 +294,7 @@ fn open_with_thirty_saved() -> BrowserTab {
 test "saving turns the leaderboard to the new row, and then lets its pages be turned" {
   tab = open_with_thirty_saved()
   save_as(tab, "Last")
-  expect standings(tab).has("32 Last 1.705° −15.8%")
+  expect standings(tab).has(answers.atlas.row(32, "Last"))
   tab.click("Previous page")
   tab.type("Elder, near", "100")
   expect standings(tab).size == 25
@@ -309,14 +302,14 @@ test "saving turns the leaderboard to the new row, and then lets its pages be tu
   expect tab.texts(css(".name")).has("Worse still")
   add_elder(tab)
   save_as(tab, "Odd couple")
-  expect standings(tab)[0] == "1 Odd couple 1.451° +1.4%"
+  expect standings(tab)[0] == answers.odd_couple.row(1, "Odd couple")
 }
 
 test "a blend that's saved from a link is shown too" {
   tab = open_with_thirty_saved()
   tab.visit(link_to(alone(:cirrus)))
   save_sent_blend(tab)
-  expect standings(tab).has("33 Sent 2.172° −47.5%")
+  expect standings(tab).has(answers.cirrus.row(33, "Sent"))
 }
 
 test "the new row is scrolled into the window, on a laptop and on a phone" {

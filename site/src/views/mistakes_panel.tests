@@ -1,4 +1,5 @@
 import test_tabs { BrowserTab, css, open_tab }
+import ../answers
 import ../driving { path_of, strokes_in }
 
 with test_tabs
@@ -11,41 +12,42 @@ fn open_mistakes() -> BrowserTab {
 
 fn correlations(tab: BrowserTab) -> Text { tab.texts(css(".cell")).join(" ") }
 
+fn opposed_text(pair: answers.Pair) -> Text {
+  "{pair.percent_opposed}% of the {pair.forecasts.with_commas()} forecasts"
+}
+
 test "the correlations follow the range and the corrections" {
   tab = open_mistakes()
-  expect correlations(tab) == "+0.90 +0.57 +0.53 +0.41 +0.39 +0.27 −0.10 −0.16 −0.05 0.00"
+  expect correlations(tab) == answers.distant_correlations
   tab.click("Near")
-  expect correlations(tab) == "+0.90 +0.59 +0.58 +0.32 +0.31 +0.24 −0.08 −0.12 +0.01 +0.02"
+  expect correlations(tab) == answers.near_correlations
   tab.click("Remove bias from Dynamo")
-  expect correlations(tab) == "+0.90 +0.59 +0.58 +0.45 +0.41 +0.38 −0.08 −0.12 +0.01 +0.03"
+  expect correlations(tab) == answers.near_correlations_with_dynamo_corrected
 }
 
 test "a pair that differs has a mix that beats both" {
   tab = open_mistakes()
-  expect tab.has_text(css("#verdict"), "Atlas's error was 2.04° and Elder's was 3.66°")
-  expect tab.has_text(css("#verdict"), "74% Atlas and 26% Elder, has 1.70°")
-  expect tab.has_text(css("#opposed"), "54% of the 1,032 forecasts")
+  (errors, share) = (answers.mix_errors, answers.elder_in_best_mix)
+  expect tab.has_text(css("#verdict"), "Atlas's error was {errors[0]} and Elder's was {errors[1]}")
+  expect tab.has_text(css("#verdict"), "{100 - share}% Atlas and {share}% Elder, has {errors[2]}")
+  expect tab.has_text(css("#opposed"), opposed_text(answers.atlas_and_elder))
   expect tab.count(css(".triangle .tone-blend")) == 1
-
-  // In the first trial Atlas missed by +0.7° and Elder by −2.9°, and the axes reach to 15°.
-  expect path_of(tab, ".cloud").starts_with("M52.33 59.67h0") and strokes_in(tab, ".cloud") == 1032
+  expect path_of(tab, ".cloud").starts_with("M{answers.first_dot}h0")
+  expect strokes_in(tab, ".cloud") == answers.atlas_and_elder.forecasts
 }
 
 test "a pair that's alike has none" {
   tab = open_mistakes()
-  tab.click("Atlas and Boreal: +0.90")
+  tab.click("Atlas and Boreal: {answers.distant_correlations.cut(' ').0}")
   expect tab.has_text(css("#verdict"), "No mix beats Atlas alone")
-  expect tab.has_text(css("#opposed"), "16% of the 1,020 forecasts")
+  expect tab.has_text(css("#opposed"), opposed_text(answers.atlas_and_boreal))
   expect tab.count(css(".triangle .tone-blend")) == 0
 }
 
 test "the arrows start at one point, and the best mix's ends between the others' tips" {
   tab = open_mistakes()
-
-  // In degrees, Atlas's tip is at (2.04, 0) and Elder's at (-0.35, 3.64).
-  for (tone, tip) in [
-    ("model-atlas", "76.40 90.32"), ("model-elder", "23.60 9.68"), ("tone-blend", "62.86 69.64"),
-  ] {
-    expect path_of(tab, ".triangle svg.{tone}").starts_with("M31.28 90.32h0L{tip}M")
+  for i, tone in ["model-atlas", "model-elder", "tone-blend"] {
+    expect path_of(tab, ".triangle svg.{tone}")
+      .starts_with("M{answers.arrow_origin}h0L{answers.arrow_tips[i]}M")
   }
 }

@@ -1,5 +1,6 @@
-// The locks. The first eight tests are the owner's cases.
+// The locks on the sliders.
 import test_tabs { BrowserTab, css, open_blank_tab, open_tab, role }
+import ../answers
 import ../driving {
   change_draft_outside, copied_link, distant_shares, drag_through, lock_label, locked, near_shares,
   point_at_share, save_as, shown_error, standings, toggle_lock,
@@ -34,7 +35,7 @@ test "a blend from a handout can be entered by locking each share once it's set"
 
   tab.type("Dynamo, distant", "37")
   tab.click("Remove bias from Dynamo")
-  expect distant_shares(tab) == "40% 0% 3% 37% 20%" and shown_error(tab) == "1.28°"
+  expect distant_shares(tab) == "40% 0% 3% 37% 20%" and shown_error(tab) == answers.tuned.error
   expect locked(tab) == [
     "Atlas near", "Boreal near", "Cirrus near", "Atlas distant", "Boreal distant", "Cirrus distant",
   ]
@@ -42,7 +43,7 @@ test "a blend from a handout can be entered by locking each share once it's set"
 
 test "a lock changes no score, and holds its share in one range only" {
   tab = open_with_atlas_locked_at_20()
-  expect shown_error(tab) == "1.47°"
+  expect shown_error(tab) == answers.average.error
   tab.type("Elder, near", "50")
   expect near_shares(tab) == "20% 10% 10% 10% 50%"
   tab.type("Elder, distant", "60")

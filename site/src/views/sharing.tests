@@ -1,4 +1,5 @@
 import test_tabs { css, open_tab }
+import ../answers
 import ../driving {
   add_elder, copied_link, link_to, near_shares, save_as, save_sent_blend, shown_error, standings,
 }
@@ -15,9 +16,13 @@ fn link_to_odd_couple() -> Text {
 
 test "a classmate's link adds the blend to the leaderboard, and leaves the sliders alone" {
   tab = open_tab(link_to_odd_couple())
-  expect tab.has_text(css("#offer"), "Its error is 1.45°. 1.4% better than the average")
+  expect tab.has_text(
+    css("#offer"),
+    "Its error is {answers.odd_couple.error}. {answers.in_words(answers.odd_couple.gain)}",
+  )
   save_sent_blend(tab)
-  expect standings(tab)[0] == "1 Tom & Zoë's #1 1.451° +1.4%" and shown_error(tab) == "1.71°"
+  expect standings(tab)[0] == answers.odd_couple.row(1, "Tom & Zoë's #1")
+    and shown_error(tab) == answers.atlas.error
   tab.reload()
   expect tab.count(css("dialog[open]")) == 0
 }

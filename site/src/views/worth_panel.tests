@@ -1,4 +1,5 @@
 import test_tabs { BrowserTab, css, open_tab }
+import ../answers
 import ../driving {
   change_draft_outside, distant_shares, locked, near_shares, on_the_sliders, path_of, rows_of,
   toggle_lock,
@@ -10,33 +11,30 @@ with test_tabs
 
 test "the worst model is worth the most, and the best model's cousin is worth nothing" {
   tab = open_tab("/")
-  expect rows_of(tab, ".advice") == [
-    "Atlas | 2.03° | +0.64 | 40% | 1.71° | Use 40%",
-    "Boreal | 2.58° | +0.90 | 0% | 2.03° | Use 0%",
-    "Cirrus | 2.86° | +0.57 | 10% | 2.01° | Use 10%",
-    "Dynamo | 2.74° | +0.41 | 25% | 1.90° | Use 25%",
-    "Elder | 3.64° | −0.10 | 25% | 1.70° | Use 25%",
-  ]
-  expect tab.has_text(css("#moral"), "Elder is the worst model, with an error of 3.64°")
-  expect tab.has_text(css("#moral"), "with 25% of it your error is 1.70°, against 2.03° without")
+  expect rows_of(tab, ".advice") == answers.distant_advice.map(it => it.row())
+  elder = answers.distant_elder
+  expect tab.has_text(css("#moral"), "Elder is the worst model, with an error of {elder.alone}")
+  expect tab.has_text(
+    css("#moral"),
+    "with {elder.share}% of it your error is {elder.error}, against {answers.atlas_distant} without",
+  )
 }
 
 test "a curve runs from the error without its model to the error of that model alone" {
   tab = open_tab("/")
   tab.type("Elder, distant", "25")
-
-  // The axis runs from 1.6° at the bottom to 1.9°. The errors are 2.0316°, 1.7015° and 3.6431°.
+  heights = answers.elder_curve
   curve = path_of(tab, ".curve.model-elder svg:not(.now)")
-  expect curve.starts_with("M0.00 -43.88") and curve.contains("L100.00 -581.02")
-  expect path_of(tab, ".model-elder .now") == "M25.00 66.16h0"
+  expect curve.starts_with("M0.00 {heights[0]}") and curve.contains("L100.00 {heights[2]}")
+  expect path_of(tab, ".model-elder .now") == "M25.00 {heights[1]}h0"
 }
 
 test "taking the advice gives the error that it promised, in that range alone" {
   tab = open_tab("/")
   tab.click("Near")
-  expect rows_of(tab, ".advice")[2] == "Cirrus | 1.13° | +0.59 | 65% | 1.09° | Use 65%"
+  expect rows_of(tab, ".advice")[2] == answers.near_cirrus.row()
   tab.click("Give Cirrus 65%")
-  expect tab.texts(css(".headline dd")) == ["1.09°", "2.03°"]
+  expect tab.texts(css(".headline dd")) == [answers.near_cirrus.error, answers.atlas_distant]
   expect near_shares(tab) == "35% 0% 65% 0% 0%" and distant_shares(tab) == "100% 0% 0% 0% 0%"
   expect tab.is_disabled("Give Cirrus 65%")
 }
@@ -45,15 +43,17 @@ test "the advice can be sorted, and each row keeps its own button" {
   tab = open_tab("/")
   tab.click("Error there")
   expect tab.texts(css(".advice tbody tr > :is(:first-child, :nth-child(5))")).join(" ")
-    == "Elder 1.70° Atlas 1.71° Dynamo 1.90° Cirrus 2.01° Boreal 2.03°"
+    == answers.distant_advice.sorted_by(it => it.error).map(it => "{it.model} {it.error}").join(" ")
   tab.click(css(".advice tbody tr:nth-child(3) button", text: "Use 25%"))
-  expect distant_shares(tab) == "75% 0% 0% 25% 0%" and tab.texts(css(".headline dd"))[1] == "1.90°"
+  expect distant_shares(tab) == "75% 0% 0% 25% 0%"
+  expect tab.texts(css(".headline dd"))[1] == answers.distant_dynamo.error
 }
 
 test "a slider that's pushed to 100 keeps its curve, and brings its range into view" {
   tab = open_tab("/")
   tab.type("Elder, near", "100")
-  expect rows_of(tab, ".advice")[4] == "Elder | 2.85° | −0.06 | 20% | 1.15° | Use 20%"
+  expect rows_of(tab, ".advice")[4]
+    == answers.Advice { ..answers.near_elder, likeness: answers.lone_elder_likeness }.row()
   tab.click("Give Elder 20%")
   expect near_shares(tab) == "80% 0% 0% 0% 20%"
 }
@@ -108,7 +108,10 @@ test "a curve ends at what the locks leave, and a locked share is only a dot" {
   curves = ["atlas", "elder"].map(name => path_of(tab, ".curve.model-{name} .trace"))
   expect (curves[0].cut_last('L').1 else "").starts_with("78.00 ")
   expect curves[1].starts_with("M22.00 ") and not curves[1].contains("L")
-  expect tab.has_text(css("#moral"), "with an error of 3.64°. The locks hold its share at 22%.")
+  expect tab.has_text(
+    css("#moral"),
+    "with an error of {answers.distant_elder.alone}. The locks hold its share at 22%.",
+  )
 }
 
 fn likenesses(tab: BrowserTab) -> List<Text> { tab.texts(css(".advice tbody tr > :nth-child(3)")) }
@@ -116,16 +119,15 @@ fn likenesses(tab: BrowserTab) -> List<Text> { tab.texts(css(".advice tbody tr >
 test "“Errs like the rest” is the same after a lock and after a reload" {
   tab = open_tab("/")
   tab.type("Boreal, near", "100")
-  figures: List<Text> = ["+0.89", "+0.46", "+0.57", "+0.30", "−0.10"]
-  expect likenesses(tab) == figures
+  expect likenesses(tab) == answers.lone_boreal_likenesses
   for _ in 0..2 {
     toggle_lock(tab, :cirrus, :near)
-    expect likenesses(tab) == figures
+    expect likenesses(tab) == answers.lone_boreal_likenesses
   }
 
   tab.reload()
   tab.click("Near")
-  expect likenesses(tab) == figures
+  expect likenesses(tab) == answers.lone_boreal_likenesses
   change_draft_outside(tab, blend_of([1, 99, 0, 0, 0], [100, 0, 0, 0, 0]))
   expect likenesses(tab)[1] == "+0.90"
 }
