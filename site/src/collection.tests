@@ -1,9 +1,65 @@
-// Saves, deletes and restores in any order, in two tabs, with the storage sometimes full.
+// Keeping the saved blends, in two tabs, with the storage sometimes full or damaged.
 import json
 import test_tabs { BrowserTab, css, open_tab, role, wait }
-import ./driving { on_the_sliders, save_as }
+import ./answers
+import ./driving { add_elder, on_the_sliders, open_with_one_saved, save_as, standings }
 
 with test_tabs
+
+test "two tabs save to one leaderboard" {
+  (first, second) = (open_tab("/"), open_tab("/"))
+  add_elder(first)
+  first.type("Name", "Mine")
+  second.type("Name", "Mine")
+  first.click("Save")
+  second.click("Save")
+  expect second.is_visible("Another blend has that name.")
+  save_as(second, "Yours")
+  wait(1s)
+  expect first.texts(css(".name")) == ["Mine", "Plain average", "Yours", "Tomorrow = today"]
+}
+
+test "a tab whose first save found no room lists another tab's blend, and can save again" {
+  first = open_tab("/")
+  first.click("Leaderboard")
+  first.set_storage_full(true)
+  save_as(first, "One")
+  expect first.texts(css("form p")) == ["This browser has no room to save it."]
+  first.set_storage_full(false)
+  second = open_tab("/")
+  second.click("Equal shares")
+  save_as(second, "Three")
+  expect standings(first).has(answers.average.row(1, "Three"))
+  save_as(first, "One")
+  both: List<Text> = [answers.average.row(1, "Three"), answers.atlas.row(3, "One")]
+  for tab in [first, second] {
+    expect standings(tab)[1..3] == both and tab.count(role(:alert)) == 0
+    tab.reload()
+    tab.click("Leaderboard")
+    expect standings(tab)[1..3] == both
+  }
+}
+
+test "a damaged list is set aside by the first save that finds room" {
+  tab = open_tab("/")
+  tab.store(:local, "blends", "not a list")
+  tab.set_storage_full(true)
+  save_as(tab, "One")
+  expect tab.stored(:local, "blends") == "not a list"
+  tab.set_storage_full(false)
+  tab.click("Save")
+  expect standings(tab)[1] == answers.atlas.row(2, "One")
+  expect tab.stored(:local, "blends.unread") == "not a list"
+}
+
+test "a save keeps a blend that its tab hadn't heard of" {
+  (first, second) = (open_with_one_saved(), open_tab("/", browser: "other"))
+  second.store(:local, "blends", first.stored(:local, "blends"), is_heard: false)
+  save_as(second, "Mine")
+  expect second.texts(css(".name")) == ["Odd couple", "Plain average", "Mine", "Tomorrow = today"]
+}
+
+// The rest of this file saves, deletes and restores in any order.
 
 // With so few names and blends, the steps often clash.
 type Name = mine | yours

@@ -1,6 +1,6 @@
 // Steps that the page tests share.
 import json
-import test_tabs { BrowserTab, css }
+import test_tabs { BrowserTab, css, open_tab }
 import ./plain_page { blend_of }
 import ./rules/blend { Blend }
 import ./rules/models { Model, Range }
@@ -74,6 +74,13 @@ pub fn strokes_in(tab: BrowserTab, mark: Str) -> Int {
 pub fn save_as(tab: BrowserTab, name: Str) {
   tab.type("Name", name)
   tab.click("Save")
+}
+
+pub fn open_with_one_saved() -> BrowserTab {
+  tab = open_tab("/")
+  add_elder(tab)
+  save_as(tab, "Odd couple")
+  tab
 }
 
 // Stores a blend for each student of a class, and returns them with their names.

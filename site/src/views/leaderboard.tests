@@ -1,19 +1,13 @@
-import test_tabs { BrowserTab, css, open_tab, role, wait }
+import test_tabs { BrowserTab, css, open_tab, wait }
 import ../answers
 import ../driving {
-  add_elder, link_to, near_shares, save_as, save_sent_blend, shown_error, standings, store_class,
+  add_elder, link_to, near_shares, open_with_one_saved, save_as, save_sent_blend, shown_error,
+  standings, store_class,
 }
 import ../plain_page { alone, blend_of, leaderboard, real_rows }
 import ../rules/blend { Blend }
 
 with test_tabs
-
-fn open_with_one_saved() -> BrowserTab {
-  tab = open_tab("/")
-  add_elder(tab)
-  save_as(tab, "Odd couple")
-  tab
-}
 
 test "before anything is saved, the draft stands between the benchmarks" {
   tab = open_tab("/")
@@ -56,198 +50,11 @@ test "a season and a range apply to everyone" {
   expect standings(tab) == answers.near_winter_standings
 }
 
-test "a save that's refused says why, until the name or the blend changes" {
-  tab = open_with_one_saved()
-  tab.click("Save")
-  expect tab.texts(css("form p")) == ["Give the blend a name first."]
-  save_as(tab, "Again")
-  expect tab.texts(css("form p")) == ["This blend is already saved, as “Odd couple”."]
-  tab.click("Equal shares")
-  expect tab.count(css("form p")) == 0 and tab.value("Name") == "Again"
-  save_as(tab, "odd COUPLE")
-  expect tab.texts(css("form p")) == ["Another blend has that name."]
-}
-
-test "a name can have 40 characters, not counting the spaces around it" {
-  tab = open_tab("/")
-  save_as(tab, "W".repeat(41))
-  expect tab.texts(css("form p")) == ["Keep the name to 40 characters."]
-  expect tab.stored(:local, "blends") is none
-  save_as(tab, "  {"W".repeat(40)}  ")
-  expect standings(tab)[1] == answers.atlas.row(2, "W".repeat(40))
-}
-
-test "a blend isn't said to be saved once it's been deleted" {
-  tab = open_with_one_saved()
-  save_as(tab, "A better name")
-  expect tab.texts(css("form p")) == ["This blend is already saved, as “Odd couple”."]
-  tab.click("Delete Odd couple")
-  expect tab.count(css("form p")) == 0 and tab.value("Name") == "A better name"
-}
-
 test "a blend may have a benchmark's name" {
   tab = open_tab("/")
   save_as(tab, "Plain average")
   expect standings(tab)[..2]
     == [answers.average.row(1, "Plain average"), answers.atlas.row(2, "Plain average")]
-}
-
-test "a deleted blend can be restored" {
-  tab = open_with_one_saved()
-  tab.click("Delete Odd couple")
-  expect standings(tab)[0] == answers.odd_couple.row(1, "Your blend")
-  tab.click("Restore")
-  expect standings(tab) == answers.with_one_saved
-}
-
-test "Restore is on offer for ten seconds" {
-  tab = open_tab("/")
-  save_as(tab, "Mine")
-  tab.click("Delete Mine")
-  wait(9s)
-  expect tab.is_visible("Restore")
-  wait(2s)
-  expect not tab.is_visible("Restore")
-  expect tab.texts(css(".name")) == ["Plain average", "Your blend", "Tomorrow = today"]
-}
-
-test "a blend that's been saved again isn't restored" {
-  tab = open_tab("/")
-  save_as(tab, "Mine")
-  tab.click("Delete Mine")
-  save_as(tab, "Again")
-  tab.click("Restore")
-  expect tab.is_visible("This blend is already saved, as “Again”.")
-  expect not tab.is_visible("Restore")
-  expect standings(tab)[1] == answers.atlas.row(2, "Again")
-  expect tab.texts(css(".name")) == ["Plain average", "Again", "Tomorrow = today"]
-}
-
-test "a delete that the storage refuses says so, and keeps the blend" {
-  tab = open_tab("/")
-  save_as(tab, "Mine")
-  tab.set_storage_full(true)
-  tab.click("Delete Mine")
-  expect tab.is_visible("This browser wouldn't delete “Mine”.") and not tab.is_visible("Restore")
-  expect standings(tab)[1] == answers.atlas.row(2, "Mine")
-}
-
-test "restoring keeps both blends when another has taken the name since" {
-  tab = open_with_one_saved()
-  tab.click("Delete Odd couple")
-  tab.click("Equal shares")
-  save_as(tab, "Odd couple")
-  tab.click("Restore")
-  expect standings(tab)[0] == answers.odd_couple.row(1, "Odd couple (2)")
-  expect standings(tab)[2] == answers.average.row(2, "Odd couple")
-  expect tab.is_visible("Another blend has that name, so it's back as “Odd couple (2)”.")
-}
-
-test "a blend that there's no room to restore stays on offer" {
-  tab = open_with_one_saved()
-  tab.click("Delete Odd couple")
-  tab.set_storage_full(true)
-  tab.click("Restore")
-  expect standings(tab)[0] == answers.odd_couple.row(1, "Your blend")
-  wait(1h)
-  tab.set_storage_full(false)
-  tab.click("Restore")
-  tab.reload()
-  tab.click("Leaderboard")
-  expect standings(tab) == answers.with_one_saved
-}
-
-test "two tabs save to one leaderboard" {
-  (first, second) = (open_tab("/"), open_tab("/"))
-  add_elder(first)
-  first.type("Name", "Mine")
-  second.type("Name", "Mine")
-  first.click("Save")
-  second.click("Save")
-  expect second.is_visible("Another blend has that name.")
-  save_as(second, "Yours")
-  wait(1s)
-  expect first.texts(css(".name")) == ["Mine", "Plain average", "Yours", "Tomorrow = today"]
-}
-
-test "the page doesn't say that a blend was saved when the storage is full" {
-  tab = open_tab("/")
-  tab.set_storage_full(true)
-  save_as(tab, "No room")
-  expect tab.texts(css("form p")) == ["This browser has no room to save it."]
-  tab.set_storage_full(false)
-  tab.click("Save")
-  tab.reload()
-  tab.click("Leaderboard")
-  expect standings(tab)[1] == answers.atlas.row(2, "No room")
-}
-
-test "a tab whose first save found no room lists another tab's blend, and can save again" {
-  first = open_tab("/")
-  first.click("Leaderboard")
-  first.set_storage_full(true)
-  save_as(first, "One")
-  expect first.texts(css("form p")) == ["This browser has no room to save it."]
-  first.set_storage_full(false)
-  second = open_tab("/")
-  second.click("Equal shares")
-  save_as(second, "Three")
-  expect standings(first).has(answers.average.row(1, "Three"))
-  save_as(first, "One")
-  both: List<Text> = [answers.average.row(1, "Three"), answers.atlas.row(3, "One")]
-  for tab in [first, second] {
-    expect standings(tab)[1..3] == both and tab.count(role(:alert)) == 0
-    tab.reload()
-    tab.click("Leaderboard")
-    expect standings(tab)[1..3] == both
-  }
-}
-
-test "Restore stops saying that there's no room once another tab has found some" {
-  (first, second) = (open_with_one_saved(), open_tab("/"))
-  first.click("Delete Odd couple")
-  first.store(:local, "blends", none)
-  first.set_storage_full(true)
-  first.click("Restore")
-  expect first.is_visible("This browser has no room for “Odd couple”.")
-  first.set_storage_full(false)
-  save_as(second, "Three")
-  wait(1h)
-  expect not first.screen().contains("no room")
-  first.click("Restore")
-  for tab in [first, second] {
-    expect tab.texts(css(".name")) == ["Odd couple", "Plain average", "Three", "Tomorrow = today"]
-  }
-}
-
-test "Save stops saying that there's no room once another tab removes something" {
-  tab = open_tab("/")
-  tab.store(:local, "other", "A large text")
-  tab.set_storage_full(true)
-  save_as(tab, "One")
-  expect tab.texts(css("form p")) == ["This browser has no room to save it."]
-  tab.set_storage_full(false)
-  tab.store(:local, "other", none)
-  expect tab.count(css("form p")) == 0 and tab.value("Name") == "One"
-}
-
-test "a damaged list is set aside by the first save that finds room" {
-  tab = open_tab("/")
-  tab.store(:local, "blends", "not a list")
-  tab.set_storage_full(true)
-  save_as(tab, "One")
-  expect tab.stored(:local, "blends") == "not a list"
-  tab.set_storage_full(false)
-  tab.click("Save")
-  expect standings(tab)[1] == answers.atlas.row(2, "One")
-  expect tab.stored(:local, "blends.unread") == "not a list"
-}
-
-test "a save keeps a blend that its tab hadn't heard of" {
-  (first, second) = (open_with_one_saved(), open_tab("/", browser: "other"))
-  second.store(:local, "blends", first.stored(:local, "blends"), is_heard: false)
-  save_as(second, "Mine")
-  expect second.texts(css(".name")) == ["Odd couple", "Plain average", "Mine", "Tomorrow = today"]
 }
 
 fn bars_in(tab: BrowserTab, row: Str) -> List<Text> {
