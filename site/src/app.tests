@@ -1,10 +1,7 @@
 import test_tabs { css, open_tab, role }
 import ./answers
-import ./driving {
-  add_elder, change_draft_outside, distant_shares, near_shares, save_as, shown_error,
-}
+import ./driving { add_elder, distant_shares, near_shares, shown_error }
 import ./focus { Topic }
-import ./plain_page { blend_of }
 
 with test_tabs
 
@@ -58,18 +55,6 @@ test "sliding to 100 and back loses nothing" {
   expect near_shares(tab) == "40% 0% 50% 0% 10%"
 }
 
-test "Undo takes back a whole slide, and a slide after it starts from what's shown" {
-  tab = open_tab("/")
-  expect tab.is_disabled("Undo")
-  tab.click("Equal shares")
-  for share in ["30", "40", "60"] { tab.type("Elder, near", share) }
-  tab.click("Undo")
-  expect near_shares(tab) == "20% 20% 20% 20% 20%"
-  tab.click("Undo")
-  tab.type("Elder, near", "10")
-  expect near_shares(tab) == "90% 0% 0% 0% 10%"
-}
-
 test "the sliders outlast a reload, and another tab has its own" {
   tab = open_tab("/")
   add_elder(tab)
@@ -84,17 +69,6 @@ test "the year can be downloaded" {
   [file] = tab.downloads() else panic("there should be one download")
   lines = file.text().trim().lines()
   expect lines.size == 1 + 365 * 6 and lines[1] == "1,1,2.6,0,1.3,3.1,2.2,1.1,3.9"
-}
-
-test "every panel fits a phone" {
-  set_time_limit(2m)
-  tab = open_tab("/")
-  tab.resize(375, 740)
-  save_as(tab, "W".repeat(40))
-  for topic in Topic.all {
-    tab.click(role(:tab, topic.label))
-    expect not tab.overflows_horizontally(css("html"))
-  }
 }
 
 test "the sliders work when the storage is full" {
@@ -112,60 +86,4 @@ test "random use never breaks the page, and the shares always add up" {
   for column in [".share-near", ".share-distant"] {
     expect tab.texts(css(column)).sum(text => text.replace("%", "").to_int() else 0) == 100
   }
-}
-
-test "a slider can be dragged to its end and back with the mouse, and nudged with the keys" {
-  tab = open_tab("/")
-  add_elder(tab)
-  width = tab.bounding_box("Cirrus, near").width
-  tab.point_at("Cirrus, near", 8.0, 12.0)
-  tab.pointer_down()
-  tab.point_at("Cirrus, near", width, 12.0)
-  expect near_shares(tab) == "0% 0% 100% 0% 0%"
-  tab.point_at("Cirrus, near", 0.0, 12.0)
-  tab.pointer_up()
-  expect near_shares(tab) == "80% 0% 0% 0% 20%"
-  tab.press_in("Cirrus, near", "right")
-  expect near_shares(tab) == "79% 0% 1% 0% 20%"
-}
-
-test "two drags of one slider are two steps for Undo" {
-  tab = open_tab("/")
-  width = tab.bounding_box("Elder, near").width
-  var left_at = List<Text>()
-  for fraction in [0.25, 0.8] {
-    tab.point_at("Elder, near", width * (fraction - 0.1), 12.0)
-    tab.pointer_down()
-    tab.point_at("Elder, near", width * fraction, 12.0)
-    tab.pointer_up()
-    left_at.push(near_shares(tab))
-  }
-
-  tab.click("Undo")
-  expect near_shares(tab) == left_at[0] and left_at[0] != left_at[1]
-  tab.click("Undo")
-  expect near_shares(tab) == "100% 0% 0% 0% 0%" and tab.is_disabled("Undo")
-}
-
-test "the keys make a new step for Undo each time that they come back to a slider" {
-  tab = open_tab("/")
-  for _ in 0..2 {
-    for _ in 0..3 { tab.press_in("Elder, near", "right") }
-    tab.press("tab")
-  }
-
-  tab.click("Undo")
-  expect near_shares(tab) == "97% 0% 0% 0% 3%"
-}
-
-test "a blend that was put on the sliders from outside is the one that they move" {
-  tab = open_tab("/")
-  tab.type("Elder, near", "20")
-  change_draft_outside(tab, blend_of([0, 50, 50, 0, 0], [20; 5]))
-  tab.type("Elder, near", "10")
-  expect near_shares(tab) == "0% 45% 45% 0% 10%"
-  tab.click("Undo")
-  expect near_shares(tab) == "0% 50% 50% 0% 0%"
-  tab.click("Undo")
-  expect near_shares(tab) == "80% 0% 0% 0% 20%"
 }

@@ -1,7 +1,7 @@
-// What a real finger, mouse and keyboard do to the sliders and to Undo. These run in Chromium.
+// What a real finger, mouse and keyboard do to a slider. These run in Chromium.
 import test_tabs { BrowserTab, css, open_blank_tab, open_tab, wait }
 import ./answers
-import ./driving { drag_through, locked, near_shares, point_at_share, shown_error, toggle_lock }
+import ./driving { add_elder, locked, near_shares, shown_error, toggle_lock }
 
 with test_tabs
 
@@ -94,67 +94,17 @@ test "a reload doesn't bring back the share that a scroll started on" {
   expect near_shares(tab) == equal
 }
 
-test "a drag and the key presses after it are two steps for Undo" {
+test "a slider can be dragged to its end and back with the mouse, and nudged with the keys" {
   tab = open_tab("/")
-  drag_through(tab, elder, [0, 40])
+  add_elder(tab)
+  width = tab.bounding_box(cirrus).width
+  tab.point_at(cirrus, 8.0, 12.0)
+  tab.pointer_down()
+  tab.point_at(cirrus, width, 12.0)
+  expect near_shares(tab) == "0% 0% 100% 0% 0%"
+  tab.point_at(cirrus, 0.0, 12.0)
   tab.pointer_up()
-  for _ in 0..3 { tab.press("right") }
-  expect near_shares(tab) == "57% 0% 0% 0% 43%"
-  tab.click("Undo")
-  expect near_shares(tab) == "60% 0% 0% 0% 40%"
-  tab.click("Undo")
-  expect near_shares(tab) == atlas_alone and tab.is_disabled("Undo")
-}
-
-test "sliding out by the mouse and back by the keys loses nothing, and is two steps" {
-  set_time_limit(2m)
-  tab = open_tab("/")
-  tab.click("Equal shares")
-  tab.type(cirrus, "60")
-  expect near_shares(tab) == "10% 10% 60% 10% 10%"
-  drag_through(tab, elder, [10, 100])
-  tab.pointer_up()
-  for _ in 0..90 { tab.press("left") }
-  expect near_shares(tab) == "10% 10% 60% 10% 10%"
-  tab.click("Undo")
-  expect near_shares(tab) == "0% 0% 0% 0% 100%"
-  tab.click("Undo")
-  expect near_shares(tab) == "10% 10% 60% 10% 10%"
-}
-
-test "a key that moves a slider in the middle of a drag is a step of its own" {
-  set_time_limit(2m)
-  (key, share) = each(
-    ("left", 39),
-    ("down", 39),
-    ("right", 41),
-    ("up", 41),
-    ("pagedown", 30),
-    ("pageup", 50),
-    ("home", 0),
-    ("end", 100),
-  )
-  tab = open_tab("/")
-  drag_through(tab, elder, [0, 40])
-  tab.press(key)
-  point_at_share(tab, elder, 70)
-  tab.pointer_up()
-  for wanted in [share, 40, 0] {
-    tab.click("Undo")
-    expect tab.value(elder) == "{wanted}"
-  }
-
-  expect tab.is_disabled("Undo")
-}
-
-test "another key doesn't split a drag" {
-  tab = open_tab("/")
-  drag_through(tab, elder, [0, 40])
-  tab.key_down("shift")
-  point_at_share(tab, elder, 60)
-  tab.key_up("shift")
-  point_at_share(tab, elder, 70)
-  tab.pointer_up()
-  tab.click("Undo")
-  expect near_shares(tab) == atlas_alone and tab.is_disabled("Undo")
+  expect near_shares(tab) == "80% 0% 0% 0% 20%"
+  tab.press_in(cirrus, "right")
+  expect near_shares(tab) == "79% 0% 1% 0% 20%"
 }

@@ -26,23 +26,36 @@ test "the tabs' names, the Use buttons and “Share that day” are all in sight
   expect_within(tab, ".workings", "tr > :last-child", 6)
 }
 
+// Saves the blend under the widest of names, and returns the widths at which the topic doesn't fit.
+fn too_narrow(tab: BrowserTab, topic: Topic, widths: [Int]) -> List<Int> {
+  save_as(tab, "W".repeat(40))
+  tab.click(role(:tab, topic.label))
+  var found = List<Int>()
+  for width in widths {
+    tab.resize(width, 800)
+    if tab.overflows_horizontally(css("html, .study, [role=tablist], .data-table")) {
+      found.push(width)
+    }
+  }
+
+  found
+}
+
+test "every panel fits a phone" {
+  set_time_limit(2m)
+  tab = open_tab("/")
+  tab.resize(375, 800)
+  expect too_narrow(tab, each(Topic.all), [375]) == []
+}
+
 // The layout changes at multiples of 16 pixels, and is tightest at the start of each stretch.
 test "no tab has anything to scroll to sideways, at any width" {
   set_time_limit(3m)
   tab = open_tab("/")
 
-  // These make the widest cells: "100%", "Locked" and a long name.
+  // These make the widest cells: "100%" and "Locked".
   change_draft_outside(tab, alone(:dynamo, corrected: Model.all))
   toggle_lock(tab, :atlas, :distant)
-  save_as(tab, "W".repeat(40))
-  tab.click(role(:tab, each(Topic.all).label))
-  var too_narrow = List<Int>()
-  for width in [360] + List.filled_by(65, step => 368 + 16 * step) + [1400] {
-    tab.resize(width, 800)
-    if tab.overflows_horizontally(css("html, .study, [role=tablist], .data-table")) {
-      too_narrow.push(width)
-    }
-  }
-
-  expect too_narrow == []
+  widths = [360] + List.filled_by(65, step => 368 + 16 * step) + [1400]
+  expect too_narrow(tab, each(Topic.all), widths) == []
 }
