@@ -80,15 +80,7 @@ view ShareSlider(model: Model, range: Range) {
   live is_locked = workbench.sliders.is_locked(range, model)
 
   <div class="slider">
-    <SliderInput
-      model={model}
-      range={range}
-      share={@share}
-      aria-label="{model.label}, {range.name}"
-      aria-valuetext={if @is_locked { "{@share}%, locked" } else { "{@share}%" }}
-      disabled={@is_locked}
-      style.--filled="{@share}%"
-    />
+    <SliderInput model={model} range={range} share={@share} is_locked={@is_locked}/>
     <button
       class="lock plain"
       aria-label="Lock {model.label}'s {range.name} share"
@@ -108,13 +100,17 @@ view ShareSlider(model: Model, range: Range) {
 }
 
 // Passes the browser's events on to the workbench, which decides what they mean.
-view SliderInput(model: Model, range: Range, share: Percent, ...input) {
+view SliderInput(model: Model, range: Range, share: Percent, is_locked: Bool) {
   live gestures = workbench.gestures(range, model)
 
   <input
     type="range"
     min="0"
     max="100"
+    aria-label="{model.label}, {range.name}"
+    aria-valuetext={if is_locked { "{share}%, locked" } else { "{share}%" }}
+    disabled={is_locked}
+    style.--filled="{share}%"
     value={share}
     on.input={@gestures.move_to(value)}
     on.pointerdown={@gestures.press(event.id)}
@@ -125,6 +121,5 @@ view SliderInput(model: Model, range: Range, share: Percent, ...input) {
     on.keydown={@gestures.press_key(event.key)}
     on.keyup={@gestures.release_key()}
     on.blur={@gestures.leave()}
-    ...
   />
 }
